@@ -1,0 +1,16 @@
+# Notes
+
+## Open questions about the spec
+- **Does a missing token in the tree count as an error?** We take "no position gets more than one
+  error" to be about diagnostics. After `((1`, the tree has two missing `)` at the end, so that each
+  node is complete, and there is one diagnostic.
+- **How long does an error suppress the ones that follow?** Until the grammar accepts one token.
+  Tokens that recovery skips don't count.
+
+## Rules that must always hold
+1. Every token I pass in appears in the tree exactly once, in order, however broken the input is.
+2. Recovery never skips a token that an enclosing construct has declared as a resuming point.
+3. A list always advances or stops, even if my item function consumes nothing.
+4. No position gets more than one error, and follow-on errors aren't reported.
+5. Suppression never hides a mistake: whatever is missing or skipped lies within a diagnostic.
+6. Input that matches my grammar gets no diagnostic, missing token or error node.
