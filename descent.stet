@@ -1,9 +1,98 @@
 // Support for hand-written recursive parsers that build a complete tree from broken input.
+//
+// A grammar is a set of ordinary functions that take `edit parser`. They look at the next token,
+// accept it, and mark where nodes begin and end. A position is an index into the tokens.
 
 pub module
 
-import ./tree
+import ./tree { Builder }
 
 pub type Span = tree.Span
 pub type Element<K: Owned, N: Owned> = tree.Element<K, N>
 pub type Node<K: Owned, N: Owned> = tree.Node<K, N>
+
+// Your own token type. The parser only ever looks at a token's kind.
+pub trait Token {
+  type Kind: Equal + Copy + Owned
+  kind(self) -> Self.Kind uses nothing
+}
+
+// N is the type of a node's kind.
+pub unique type Parser<T: Token, N: Owned> {
+  pub readonly tokens: [T],
+  builder: Builder<T.Kind, N>,
+  open_constructs: List<Construct>,
+}
+  claim @builder.position <= @tokens.size
+
+// What the parser keeps for each marker that's open.
+type Construct { first_child: Size }
+
+// The start of a node. Code that neither closes nor abandons it doesn't compile.
+pub unique type Marker { depth: Size } must finish
+
+pub data Parsed<K: Owned, N: Owned> { root: Node<K, N> }
+
+pub fn Parser.new(tokens: [T]) -> Parser<T, N> {
+  Parser { tokens, builder: Builder.new(), open_constructs: [] }
+}
+
+// The index of the next token.
+pub fn Parser.position(self) -> Size { @builder.position }
+
+// Returns the kind of the next token, or of one that's further ahead. Returns none past the end.
+pub fn Parser.peek(self, ahead: Size = 0) -> T.Kind? {
+  (try @tokens.get(@position() + ahead)).kind()
+}
+
+pub fn Parser.is_at(self, kind: T.Kind) -> Bool { @peek() is some(next) and next == kind }
+
+pub fn Parser.is_at_any(self, kinds: [T.Kind]) -> Bool { @peek() is some(next) and kinds.has(next) }
+
+pub fn Parser.is_at_end(self) -> Bool { @peek() is none }
+
+// Accepts the next token, whatever it is. Look first: there has to be one.
+pub fn Parser.advance(edit self) {
+  require @position() < @tokens.size
+
+  @builder.add_token()
+}
+
+// Accepts the next token if it's of this kind, and says whether it was.
+pub fn Parser.eat(edit self, kind: T.Kind) -> Bool {
+  if not @is_at(kind) { return false }
+  @advance()
+  true
+}
+
+// Begins a node at the next token.
+pub fn Parser.open(edit self) -> Marker {
+  @open_constructs.push(Construct { first_child: @builder.pending.size })
+  Marker { depth: @open_constructs.size }
+}
+
+// Ends the innermost node, which holds all that was parsed since it was opened.
+pub fn Parser.close(edit self, take marker: Marker, take kind: N) {
+  construct = @end_construct(marker)
+  @builder.wrap(construct.first_child, kind)
+}
+
+// Drops the innermost marker without making a node. What was parsed goes to the enclosing node.
+pub fn Parser.abandon(edit self, take marker: Marker) { _ = @end_construct(marker) }
+
+fn Parser.end_construct(edit self, take marker: Marker) -> Construct {
+  Marker { depth } = take marker
+  if depth != @open_constructs.size { panic("close the innermost marker first") }
+  @open_constructs.pop() else panic("a marker's depth is at least 1")
+}
+
+// Returns the tree, under a root of this kind.
+pub fn Parser.finish(take self, take kind: N) -> Parsed<T.Kind, N> {
+  require @open_constructs.is_empty()
+  claim tree.leaves(result.root.children) == range_list(0, old @tokens.size)
+
+  Parser { tokens, builder, .. } = take self
+  var whole = take builder
+  while whole.position < tokens.size { whole.add_token() }
+  Parsed { root: whole.finish(kind) }
+}

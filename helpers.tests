@@ -1,0 +1,22 @@
+// A language for tests, in which each character is a token and is its own kind.
+import ./descent { Parser, Token }
+
+pub data Letter { character: Char }
+
+pub Letter is Token {
+  fn kind(self) -> Char { @character }
+}
+
+pub type LetterParser = Parser<Letter, Text>
+
+pub fn letters(source: Str) -> List<Letter> {
+  source.char_list().map(character => Letter { character })
+}
+
+// Parses the source, and returns the outline of its tree.
+pub fn parsed(source: Str, grammar: fn(edit LetterParser)) -> Text {
+  tokens = letters(source)
+  var parser = LetterParser.new(tokens)
+  grammar(edit parser)
+  parser.finish("root").root.outline(index => "{tokens[index].character}")
+}
