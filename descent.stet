@@ -5,11 +5,18 @@
 
 pub module
 
+part recovery
+
+import ./diagnostics { Reporter }
 import ./tree { Builder }
 
 pub type Span = tree.Span
 pub type Element<K: Owned, N: Owned> = tree.Element<K, N>
 pub type Node<K: Owned, N: Owned> = tree.Node<K, N>
+pub type Expected<K: Owned> = tree.Expected<K>
+pub type Missing<K: Owned> = tree.Missing<K>
+pub type Problem<K: Owned> = diagnostics.Problem<K>
+pub type Diagnostic<K: Owned> = diagnostics.Diagnostic<K>
 
 // Your own token type. The parser only ever looks at a token's kind.
 pub trait Token {
@@ -21,9 +28,13 @@ pub trait Token {
 pub unique type Parser<T: Token, N: Owned> {
   pub readonly tokens: [T],
   builder: Builder<T.Kind, N>,
+  reporter: Reporter<T.Kind>,
   open_constructs: List<Construct>,
 }
-  claim @builder.position <= @tokens.size
+  claim @reporter.reach() <= @builder.position <= @tokens.size
+  claim every fault in tree.faults(@builder.pending) {
+    diagnostics.covers(@reporter.diagnostics, fault)
+  }
 
 // What the parser keeps for each marker that's open.
 type Construct { first_child: Size }
@@ -31,10 +42,10 @@ type Construct { first_child: Size }
 // The start of a node. Code that neither closes nor abandons it doesn't compile.
 pub unique type Marker { depth: Size } must finish
 
-pub data Parsed<K: Owned, N: Owned> { root: Node<K, N> }
+pub data Parsed<K: Owned, N: Owned> { root: Node<K, N>, diagnostics: List<Diagnostic<K>> }
 
 pub fn Parser.new(tokens: [T]) -> Parser<T, N> {
-  Parser { tokens, builder: Builder.new(), open_constructs: [] }
+  Parser { tokens, builder: Builder.new(), reporter: Reporter.new(), open_constructs: [] }
 }
 
 // The index of the next token.
@@ -86,13 +97,18 @@ fn Parser.end_construct(edit self, take marker: Marker) -> Construct {
   @open_constructs.pop() else panic("a marker's depth is at least 1")
 }
 
-// Returns the tree, under a root of this kind.
+// Returns the tree, under a root of this kind, and the diagnostics. Any tokens that the grammar
+// left go in an error node.
 pub fn Parser.finish(take self, take kind: N) -> Parsed<T.Kind, N> {
   require @open_constructs.is_empty()
   claim tree.leaves(result.root.children) == range_list(0, old @tokens.size)
+  claim diagnostics.are_apart(result.diagnostics)
+  claim every fault in tree.faults(result.root.children) {
+    diagnostics.covers(result.diagnostics, fault)
+  }
 
-  Parser { tokens, builder, .. } = take self
-  var whole = take builder
-  while whole.position < tokens.size { whole.add_token() }
-  Parsed { root: whole.finish(kind) }
+  var parser = take self
+  parser.skip_to(parser.tokens.size, :end_of_input)
+  Parser { builder, reporter, .. } = take parser
+  Parsed { root: builder.finish(kind), diagnostics: reporter.finish() }
 }

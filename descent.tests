@@ -38,6 +38,7 @@ test "looking ahead consumes nothing, and finds nothing past the end" {
   expect parser.eat('a') and parser.eat('b') and parser.is_at_end()
 }
 
-test "tokens that the grammar leaves are still in the tree" {
-  expect parsed("[]xy", brackets) == "(root (group [ ]) x y)"
+test "tokens that the grammar leaves go in an error node" {
+  expect parsed("[]xy", brackets)
+    == "(root (group [ ]) <error x y>) | 2..4 expected the end of the input"
 }

@@ -13,10 +13,16 @@ pub fn letters(source: Str) -> List<Letter> {
   source.char_list().map(character => Letter { character })
 }
 
-// Parses the source, and returns the outline of its tree.
+// Parses the source, and returns the outline of its tree, followed by its diagnostics.
 pub fn parsed(source: Str, grammar: fn(edit LetterParser)) -> Text {
   tokens = letters(source)
   var parser = LetterParser.new(tokens)
   grammar(edit parser)
-  parser.finish("root").root.outline(index => "{tokens[index].character}")
+  result = parser.finish("root")
+  var text = result.root.outline(index => "{tokens[index].character}")
+  for diagnostic in result.diagnostics {
+    text.add(" | {diagnostic.span.start}..{diagnostic.span.end} {diagnostic.problem}")
+  }
+
+  text
 }

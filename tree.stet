@@ -6,7 +6,28 @@
 // The tokens from `start` up to, but not including, `end`.
 pub data Span { start: Size, end: Size } where start <= end
 
-pub type Element<K: Owned, N: Owned> = token(Size) | node(Node<K, N>)
+// What the grammar wanted. A construct is described in words, such as "an expression".
+pub type Expected<K: Owned> = token(K) | construct(Text) | end_of_input
+
+pub Expected<K: Owned + Shown> is Shown {
+  fn text(self) -> Text {
+    match self {
+      :token(kind) => "{kind}"
+      :construct(description) => description
+      :end_of_input => "the end of the input"
+    }
+  }
+}
+
+// Stands where something should have been, just before the token at `position`.
+pub data Missing<K: Owned> { position: Size, expected: Expected<K> }
+
+// `error` is an error node, which holds a run of unexpected tokens.
+pub type Element<K: Owned, N: Owned> =
+  | token(Size)
+  | missing(Missing<K>)
+  | error(Span)
+  | node(Node<K, N>)
 
 pub type Node<K: Owned, N: Owned> {
   pub readonly kind: N,
@@ -22,6 +43,8 @@ pub fn Element.span(self) -> Span {
 
   match self {
     :token(index) => Span { start: index, end: index + 1 }
+    :missing(missing) => Span { start: missing.position, end: missing.position }
+    :error(span) => span
     :node(node) => node.span
   }
 }
@@ -48,6 +71,12 @@ pub fn Node.outline<K: Owned + Shown, N: Owned + Shown>(self, text_of: fn(Size) 
     unclosed = depth
     match element {
       :token(index) => text.add(" {text_of(index)}")
+      :missing(missing) => text.add(" <missing {missing.expected}>")
+      :error(span) => {
+        text.add(" <error")
+        for index in span.start..span.end { text.add(" {text_of(index)}") }
+        text.add(">")
+      }
       :node(node) => {
         text.add(" ({node.kind}")
         unclosed += 1
@@ -71,6 +100,18 @@ internal fn Builder.new() -> Builder<K, N> { Builder {} }
 internal fn Builder.add_token(edit self) {
   @pending.push(:token(@position))
   @position += 1
+}
+
+internal fn Builder.add_missing(edit self, take expected: Expected<K>) {
+  @pending.push(:missing(Missing { position: @position, expected }))
+}
+
+// Puts the tokens up to `end` in an error node.
+internal fn Builder.add_error(edit self, end: Size) {
+  require end > @position
+
+  @pending.push(:error(Span { start: @position, end }))
+  @position = end
 }
 
 // Returns the position at which the pending element `child` starts, or would start if it's the next
@@ -102,13 +143,31 @@ pub spec fn leaves<K: Owned, N: Owned>(elements: [Element<K, N>]) -> [Int] {
 pub spec fn leaves_of<K: Owned, N: Owned>(element: Element<K, N>) -> [Int] {
   match element {
     :token(index) => [index]
+    :missing(_) => []
+    :error(span) => range_list(span.start, span.end)
     :node(node) => node.children.flat_map(child => leaves_of(child))
+  }
+}
+
+// The spans of all the missing elements and error nodes in these elements and below them.
+pub spec fn faults<K: Owned, N: Owned>(elements: [Element<K, N>]) -> [Span] {
+  elements.flat_map(element => faults_of(element))
+}
+
+pub spec fn faults_of<K: Owned, N: Owned>(element: Element<K, N>) -> [Span] {
+  match element {
+    :token(_) => []
+    :missing(missing) => [Span { start: missing.position, end: missing.position }]
+    :error(span) => [span]
+    :node(node) => node.children.flat_map(child => faults_of(child))
   }
 }
 
 spec fn start_index<K: Owned, N: Owned>(element: Element<K, N>) -> Int {
   match element {
     :token(index) => index
+    :missing(missing) => missing.position
+    :error(span) => span.start
     :node(node) => node.span.start
   }
 }

@@ -1,0 +1,69 @@
+// Diagnostics, and the rule that suppresses follow-on errors.
+
+import ./tree { Expected, Span }
+
+// `custom` is a message from the grammar.
+pub type Problem<K: Owned> = expected(Expected<K>) | custom(Text)
+
+pub Problem<K: Owned + Shown> is Shown {
+  fn text(self) -> Text {
+    match self {
+      :expected(wanted) => "expected {wanted}"
+      :custom(message) => message
+    }
+  }
+}
+
+// The span covers the tokens that were passed over before parsing resumed. If it's empty, the
+// problem is in the gap before the token at `span.start`, or at the end of the input.
+pub data Diagnostic<K: Owned> { span: Span, problem: Problem<K> }
+
+internal type Reporter<K: Owned> { pub readonly diagnostics: List<Diagnostic<K>> = [] }
+  claim are_apart(@diagnostics)
+
+internal fn Reporter.new() -> Reporter<K> { Reporter {} }
+
+// Records a problem. If it begins where the last one ended, then no token has been accepted since,
+// so it's a follow-on error and only lengthens the last one.
+internal fn Reporter.report(edit self, span: Span, take problem: Problem<K>) {
+  proved require @reach() <= span.start
+  claim @reach() == span.end and covers(@diagnostics, span)
+  claim every other: Span {
+    if covers(old @diagnostics, other) { covers(@diagnostics, other) }
+  }
+
+  // Any other error is reported as it was given, and the earlier ones are left alone.
+  claim if (old self).reach() < span.start {
+    identical(@diagnostics, old @diagnostics + [Diagnostic { span, problem: old problem }])
+  } else {
+    @diagnostics.size == old @diagnostics.size
+  }
+
+  if edit @diagnostics.last() is some(last) and last.span.end == span.start {
+    last.span.end = span.end
+  } else {
+    @diagnostics.push(Diagnostic { span, problem })
+  }
+}
+
+internal fn Reporter.finish(take self) -> List<Diagnostic<K>> { take @diagnostics }
+
+// Where the last diagnostic ends, or -1 if there is none.
+internal spec fn Reporter.reach(self) -> Int {
+  if @diagnostics.size == 0 { -1 } else { @diagnostics[@diagnostics.size - 1].span.end }
+}
+
+// The diagnostics are in order, and no two share a position, even at their ends.
+pub spec fn are_apart<K: Owned>(diagnostics: [Diagnostic<K>]) -> Bool {
+  every later in 0..diagnostics.size {
+    every earlier in 0..later {
+      diagnostics[earlier].span.end < diagnostics[later].span.start
+    }
+  }
+}
+
+pub spec fn covers<K: Owned>(diagnostics: [Diagnostic<K>], span: Span) -> Bool {
+  any diagnostic in diagnostics {
+    diagnostic.span.start <= span.start and span.end <= diagnostic.span.end
+  }
+}

@@ -1,0 +1,66 @@
+// What the parser does when the next token isn't the one that the grammar wants.
+
+part of descent
+
+// Accepts a token of this kind, and says whether there was one.
+//
+// On a mismatch, it gathers unexpected tokens into an error node until it reaches that kind, one of
+// `followed_by` or the end. Unless it found the token, it then records it as missing.
+pub fn Parser.expect_token(edit self, kind: T.Kind, followed_by: [T.Kind] = []) -> ignorable Bool {
+  if not @is_at(kind) and not @recover([kind], :token(kind), followed_by) { return false }
+  @advance()
+  true
+}
+
+// Like `expect_token`, for a construct that begins with one of `starts`. If it returns true, the
+// next token is one of those, and you go on to parse the construct. `description` is for the error
+// message, as in "an expression".
+pub fn Parser.expect_start(
+  edit self,
+  starts: [T.Kind],
+  description: Str,
+  followed_by: [T.Kind] = [],
+) -> Bool {
+  @is_at_any(starts) or @recover(starts, :construct(description), followed_by)
+}
+
+// Reports an error of your own just before the next token, unless it would be a follow-on error.
+pub fn Parser.report(edit self, message: Str) {
+  @reporter.report(Span { start: @position(), end: @position() }, :custom(message))
+}
+
+fn Parser.recover(
+  edit self,
+  wanted: [T.Kind],
+  take expected: Expected<T.Kind>,
+  followed_by: [T.Kind],
+) -> Bool {
+  @skip_to(@next_stop(@position(), wanted, followed_by), expected)
+  if @is_at_any(wanted) { return true }
+  @record_missing(expected)
+  false
+}
+
+// Returns the first position at or after `from` that recovery mustn't skip.
+fn Parser.next_stop(self, from: Size, wanted: [T.Kind], followed_by: [T.Kind]) -> Size {
+  for index in from..@tokens.size {
+    kind = @tokens[index].kind()
+    if wanted.has(kind) or followed_by.has(kind) { return index }
+  }
+
+  @tokens.size
+}
+
+// Gathers the tokens before `end`, if there are any, into an error node.
+fn Parser.skip_to(edit self, end: Size, take expected: Expected<T.Kind>) {
+  proved require @position() <= end <= @tokens.size
+
+  if end == @position() { return }
+  @reporter.report(Span { start: @position(), end }, :expected(expected))
+  @builder.add_error(end)
+}
+
+fn Parser.record_missing(edit self, take expected: Expected<T.Kind>) {
+  @reporter.report(Span { start: @position(), end: @position() }, :expected(expected))
+  @builder.add_missing(expected)
+}

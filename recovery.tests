@@ -1,0 +1,45 @@
+import ./helpers { LetterParser, parsed }
+
+fn assignment(edit parser: LetterParser) {
+  parser.expect_token('x', followed_by: ['='])
+  parser.expect_token('=', followed_by: ['0', '1'])
+  if parser.expect_start(['0', '1'], "a bit", followed_by: [';']) { parser.advance() }
+  parser.expect_token(';')
+}
+
+test "a token is recorded as missing if what follows it is next" {
+  expect parsed("x=1;", assignment) == "(root x = 1 ;)"
+  expect parsed("x1;", assignment) == "(root x <missing => 1 ;) | 1..1 expected ="
+  expect parsed("x=;", assignment) == "(root x = <missing a bit> ;) | 2..2 expected a bit"
+}
+
+test "unexpected tokens are gathered, and the wanted one is then accepted" {
+  expect parsed("x??=1;", assignment) == "(root x <error ? ?> = 1 ;) | 1..3 expected ="
+  expect parsed("x=?1;", assignment) == "(root x = <error ?> 1 ;) | 2..3 expected a bit"
+}
+
+test "a wrong token is one error" {
+  expect parsed("x?1;", assignment) == "(root x <error ?> <missing => 1 ;) | 1..2 expected ="
+}
+
+test "only the first error at a position is reported" {
+  expect parsed("x", assignment)
+    == "(root x <missing => <missing a bit> <missing ;>) | 1..1 expected ="
+}
+
+test "errors are reported again once a token has been accepted" {
+  expect parsed("=;", assignment)
+    == "(root <missing x> = <missing a bit> ;) | 0..0 expected x | 1..1 expected a bit"
+}
+
+test "the grammar's own errors suppress follow-on errors, and are suppressed too" {
+  outline = parsed("a?b", (edit parser) => {
+    parser.advance()
+    parser.report("first")
+    parser.report("second")
+    parser.expect_token('b')
+    parser.report("third")
+  })
+
+  expect outline == "(root a <error ?> b) | 1..2 first | 3..3 third"
+}
