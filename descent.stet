@@ -8,6 +8,7 @@ pub module
 part recovery
 
 import ./diagnostics { Reporter }
+import ./nesting { Nesting }
 import ./tree { Builder }
 
 pub type Span = tree.Span
@@ -29,15 +30,22 @@ pub unique type Parser<T: Token, N: Owned> {
   pub readonly tokens: [T],
   builder: Builder<T.Kind, N>,
   reporter: Reporter<T.Kind>,
-  open_constructs: List<Construct>,
+  nesting: Nesting<T.Kind>,
 }
   claim @reporter.reach() <= @builder.position <= @tokens.size
   claim every fault in tree.faults(@builder.pending) {
     diagnostics.covers(@reporter.diagnostics, fault)
   }
+  claim every pub method {
+    @tokens.size == old @tokens.size and @position() >= (old self).position()
+  }
 
-// What the parser keeps for each marker that's open.
-type Construct { first_child: Size }
+  // No call puts a token in an error node if a construct that was open had declared its kind.
+  claim every method {
+    every index in tree.skipped(@builder.pending) {
+      tree.skipped(old @builder.pending).has(index) or not (old self).is_declared_at(index)
+    }
+  }
 
 // The start of a node. Code that neither closes nor abandons it doesn't compile.
 pub unique type Marker { depth: Size } must finish
@@ -45,7 +53,7 @@ pub unique type Marker { depth: Size } must finish
 pub data Parsed<K: Owned, N: Owned> { root: Node<K, N>, diagnostics: List<Diagnostic<K>> }
 
 pub fn Parser.new(tokens: [T]) -> Parser<T, N> {
-  Parser { tokens, builder: Builder.new(), reporter: Reporter.new(), open_constructs: [] }
+  Parser { tokens, builder: Builder.new(), reporter: Reporter.new(), nesting: Nesting.new() }
 }
 
 // The index of the next token.
@@ -76,31 +84,41 @@ pub fn Parser.eat(edit self, kind: T.Kind) -> Bool {
   true
 }
 
-// Begins a node at the next token.
-pub fn Parser.open(edit self) -> Marker {
-  @open_constructs.push(Construct { first_child: @builder.pending.size })
-  Marker { depth: @open_constructs.size }
+// Begins a node at the next token. Until the marker is closed or abandoned, recovery won't skip a
+// token of a kind in `resume_at`, however deep inside this construct it happens.
+pub fn Parser.open(edit self, resume_at: [T.Kind] = []) -> Marker {
+  claim @declarations() == (old self).declarations() + [resume_at]
+
+  @nesting.enter(@builder.pending.size, resume_at)
+  Marker { depth: @nesting.depth() }
 }
 
 // Ends the innermost node, which holds all that was parsed since it was opened.
 pub fn Parser.close(edit self, take marker: Marker, take kind: N) {
-  construct = @end_construct(marker)
-  @builder.wrap(construct.first_child, kind)
+  claim @declarations() == all_but_last((old self).declarations())
+
+  first_child = @end_construct(marker)
+  @builder.wrap(first_child, kind)
 }
 
 // Drops the innermost marker without making a node. What was parsed goes to the enclosing node.
-pub fn Parser.abandon(edit self, take marker: Marker) { _ = @end_construct(marker) }
+pub fn Parser.abandon(edit self, take marker: Marker) {
+  claim @declarations() == all_but_last((old self).declarations())
 
-fn Parser.end_construct(edit self, take marker: Marker) -> Construct {
+  _ = @end_construct(marker)
+}
+
+// Returns the index of the construct's first child among the builder's pending elements.
+fn Parser.end_construct(edit self, take marker: Marker) -> Size {
   Marker { depth } = take marker
-  if depth != @open_constructs.size { panic("close the innermost marker first") }
-  @open_constructs.pop() else panic("a marker's depth is at least 1")
+  if depth != @nesting.depth() { panic("close the innermost marker first") }
+  @nesting.leave()
 }
 
 // Returns the tree, under a root of this kind, and the diagnostics. Any tokens that the grammar
 // left go in an error node.
 pub fn Parser.finish(take self, take kind: N) -> Parsed<T.Kind, N> {
-  require @open_constructs.is_empty()
+  require @nesting.depth() == 0
   claim tree.leaves(result.root.children) == range_list(0, old @tokens.size)
   claim diagnostics.are_apart(result.diagnostics)
   claim every fault in tree.faults(result.root.children) {
@@ -112,3 +130,13 @@ pub fn Parser.finish(take self, take kind: N) -> Parsed<T.Kind, N> {
   Parser { builder, reporter, .. } = take parser
   Parsed { root: builder.finish(kind), diagnostics: reporter.finish() }
 }
+
+// The resuming points of each open construct, from the outermost to the innermost.
+pub spec fn Parser.declarations(self) -> [[T.Kind]] { @nesting.declarations }
+
+// Whether an open construct has declared the token at this index as a resuming point.
+pub spec fn Parser.is_declared_at(self, index: Int) -> Bool {
+  0 <= index < @tokens.size and @declarations().any(kinds => kinds.has(@tokens[index].kind()))
+}
+
+spec fn all_but_last<K: Exact>(lists: [[K]]) -> [[K]] { lists[..max(lists.size - 1, 0)] }

@@ -5,7 +5,8 @@ part of descent
 // Accepts a token of this kind, and says whether there was one.
 //
 // On a mismatch, it gathers unexpected tokens into an error node until it reaches that kind, one of
-// `followed_by` or the end. Unless it found the token, it then records it as missing.
+// `followed_by`, a resuming point or the end. Unless it found the token, it then records it as
+// missing.
 pub fn Parser.expect_token(edit self, kind: T.Kind, followed_by: [T.Kind] = []) -> ignorable Bool {
   if not @is_at(kind) and not @recover([kind], :token(kind), followed_by) { return false }
   @advance()
@@ -43,9 +44,13 @@ fn Parser.recover(
 
 // Returns the first position at or after `from` that recovery mustn't skip.
 fn Parser.next_stop(self, from: Size, wanted: [T.Kind], followed_by: [T.Kind]) -> Size {
+  proved require from <= @tokens.size
+  claim from <= result <= @tokens.size
+  claim every index in from..result { not @is_declared_at(index) }
+
   for index in from..@tokens.size {
     kind = @tokens[index].kind()
-    if wanted.has(kind) or followed_by.has(kind) { return index }
+    if wanted.has(kind) or followed_by.has(kind) or @nesting.resumes_at(kind) { return index }
   }
 
   @tokens.size
@@ -54,6 +59,7 @@ fn Parser.next_stop(self, from: Size, wanted: [T.Kind], followed_by: [T.Kind]) -
 // Gathers the tokens before `end`, if there are any, into an error node.
 fn Parser.skip_to(edit self, end: Size, take expected: Expected<T.Kind>) {
   proved require @position() <= end <= @tokens.size
+  proved require every index in @position()..end { not @is_declared_at(index) }
 
   if end == @position() { return }
   @reporter.report(Span { start: @position(), end }, :expected(expected))

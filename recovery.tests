@@ -43,3 +43,44 @@ test "the grammar's own errors suppress follow-on errors, and are suppressed too
 
   expect outline == "(root a <error ?> b) | 1..2 first | 3..3 third"
 }
+
+// Parses "{(x)}", where the braces resume at } and the parentheses at ).
+fn nested(edit parser: LetterParser) {
+  outer = parser.open(resume_at: ['}'])
+  parser.expect_token('{')
+  inner = parser.open(resume_at: [')'])
+  parser.expect_token('(')
+  parser.expect_token('x')
+  parser.expect_token(')')
+  parser.close(inner, "inner")
+  parser.expect_token('}')
+  parser.close(outer, "outer")
+}
+
+test "recovery stops at the innermost construct's resuming point" {
+  expect parsed(`{(?)}`, nested)
+    == `(root (outer { (inner ( <error ?> <missing x> )) })) | 2..3 expected x`
+}
+
+test "recovery stops at an outer construct's resuming point, even if the wanted token is beyond" {
+  expect parsed(`{(}x)`, nested)
+    == `(root (outer { (inner ( <missing x> <missing )>) }) <error x )>)`
+      + " | 2..2 expected x | 3..5 expected the end of the input"
+}
+
+test "a resuming point ends with its construct" {
+  expect parsed(`{(x))}`, nested) == `(root (outer { (inner ( x )) <error )> })) | 4..5 expected }`
+}
+
+test "a resuming point that two constructs declare lasts as long as the outer one" {
+  outline = parsed("?;x", (edit parser) => {
+    outer = parser.open(resume_at: [';'])
+    parser.abandon(parser.open(resume_at: ['?', ';']))
+    parser.expect_token('x')
+    parser.expect_token(';')
+    parser.abandon(outer)
+    parser.expect_token('x')
+  })
+
+  expect outline == "(root <error ?> <missing x> ; x) | 0..1 expected x"
+}

@@ -163,6 +163,11 @@ pub spec fn faults_of<K: Owned, N: Owned>(element: Element<K, N>) -> [Span] {
   }
 }
 
+// The indexes of the tokens that are in error nodes.
+pub spec fn skipped<K: Owned, N: Owned>(elements: [Element<K, N>]) -> [Int] {
+  faults(elements).flat_map(fault => range_list(fault.start, fault.end))
+}
+
 spec fn start_index<K: Owned, N: Owned>(element: Element<K, N>) -> Int {
   match element {
     :token(index) => index
