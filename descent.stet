@@ -50,6 +50,9 @@ pub unique type Parser<T: Token, N: Owned> {
 // The start of a node. Code that neither closes nor abandons it doesn't compile.
 pub unique type Marker { depth: Size } must finish
 
+// A place among the children of the innermost node, at which you can later begin a node.
+pub type Checkpoint { child: Size, position: Size }
+
 pub data Parsed<K: Owned, N: Owned> { root: Node<K, N>, diagnostics: List<Diagnostic<K>> }
 
 pub fn Parser.new(tokens: [T]) -> Parser<T, N> {
@@ -89,8 +92,28 @@ pub fn Parser.eat(edit self, kind: T.Kind) -> Bool {
 pub fn Parser.open(edit self, resume_at: [T.Kind] = []) -> Marker {
   claim @declarations() == (old self).declarations() + [resume_at]
 
-  @nesting.enter(@builder.pending.size, resume_at)
+  @open_at(@checkpoint(), resume_at)
+}
+
+// Remembers the place before the next token, for `open_at`. You don't have to use it.
+pub fn Parser.checkpoint(self) -> Checkpoint {
+  Checkpoint { child: @builder.pending.size, position: @position() }
+}
+
+// Like `open`, but the node also holds all that was parsed since the checkpoint, as a binary
+// expression holds its left operand. A checkpoint can be used many times, as long as the same
+// markers are open as when it was taken, and no node has since been closed across it.
+pub fn Parser.open_at(edit self, checkpoint: Checkpoint, resume_at: [T.Kind] = []) -> Marker {
+  claim @declarations() == (old self).declarations() + [resume_at]
+
+  if not @is_among_children(checkpoint) { panic("the checkpoint isn't in the innermost node") }
+  @nesting.enter(checkpoint.child, resume_at)
   Marker { depth: @nesting.depth() }
+}
+
+fn Parser.is_among_children(self, checkpoint: Checkpoint) -> Bool {
+  @nesting.first_child() <= checkpoint.child <= @builder.pending.size
+    and @builder.start_of(checkpoint.child) == checkpoint.position
 }
 
 // Ends the innermost node, which holds all that was parsed since it was opened.

@@ -1,3 +1,5 @@
+import sim
+import tasks
 import ./helpers { LetterParser, letters, parsed }
 
 fn brackets(edit parser: LetterParser) {
@@ -41,4 +43,66 @@ test "looking ahead consumes nothing, and finds nothing past the end" {
 test "tokens that the grammar leaves go in an error node" {
   expect parsed("[]xy", brackets)
     == "(root (group [ ]) <error x y>) | 2..4 expected the end of the input"
+}
+
+fn sum(edit parser: LetterParser) {
+  start = parser.checkpoint()
+  parser.expect_token('1', followed_by: ['+'])
+  while parser.is_at('+') {
+    marker = parser.open_at(start)
+    parser.advance()
+    parser.expect_token('1', followed_by: ['+'])
+    parser.close(marker, "sum")
+  }
+}
+
+test "a checkpoint lets operators group to the left" {
+  expect parsed("1", sum) == "(root 1)"
+  expect parsed("1+1+1", sum) == "(root (sum (sum 1 + 1) + 1))"
+}
+
+test "a node that's opened at a checkpoint holds the errors since then" {
+  expect parsed("?+1", sum) == "(root (sum <error ?> <missing 1> + 1)) | 0..1 expected 1"
+}
+
+fn panics(grammar: fn(edit LetterParser)) -> Bool {
+  sim.allow_panics(1)
+  _ = tasks.isolated(() => parsed("abcd", grammar)) catch _ { return true }
+  false
+}
+
+test "closing markers out of order is a bug in the grammar" {
+  expect panics((edit parser) => {
+    outer = parser.open()
+    inner = parser.open()
+    parser.close(outer, "outer")
+    parser.close(inner, "inner")
+  })
+}
+
+test "advancing past the end is a bug in the grammar" {
+  expect not panics((edit parser) => for _ in 0..4 { parser.advance() })
+  expect panics((edit parser) => for _ in 0..5 { parser.advance() })
+}
+
+test "a checkpoint from outside the innermost node is refused" {
+  expect panics((edit parser) => {
+    start = parser.checkpoint()
+    parser.advance()
+    outer = parser.open()
+    parser.abandon(parser.open_at(start))
+    parser.abandon(outer)
+  })
+}
+
+test "a checkpoint that a node has closed across is refused" {
+  expect panics((edit parser) => {
+    marker = parser.open()
+    parser.advance()
+    inside = parser.checkpoint()
+    parser.advance()
+    parser.close(marker, "pair")
+    parser.advance()
+    parser.abandon(parser.open_at(inside))
+  })
 }

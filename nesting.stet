@@ -28,6 +28,9 @@ internal fn Nesting.new() -> Nesting<K> { Nesting {} }
 
 internal fn Nesting.depth(self) -> Size { @constructs.size }
 
+// Where the children of the innermost construct begin. Outside any construct, they're the root's.
+internal fn Nesting.first_child(self) -> Size { @constructs.last()?.first_child else 0 }
+
 internal fn Nesting.resumes_at(self, kind: K) -> Bool {
   claim result == @declarations.any(declared => declared.has(kind))
 
