@@ -5,7 +5,7 @@
 
 pub module
 
-part recovery
+part recovery, lists
 
 import ./diagnostics { Reporter }
 import ./nesting { Nesting }
@@ -36,12 +36,14 @@ pub unique type Parser<T: Token, N: Owned> {
   claim every fault in tree.faults(@builder.pending) {
     diagnostics.covers(@reporter.diagnostics, fault)
   }
-  claim every pub method {
+  claim every pub method except [list] {
     @tokens.size == old @tokens.size and @position() >= (old self).position()
   }
 
   // No call puts a token in an error node if a construct that was open had declared its kind.
-  claim every method {
+  // `list` is left out, here and above, since it runs the caller's code. Its own moves are all made
+  // by `seek_item`.
+  claim every method except [list] {
     every index in tree.skipped(@builder.pending) {
       tree.skipped(old @builder.pending).has(index) or not (old self).is_declared_at(index)
     }
@@ -76,6 +78,7 @@ pub fn Parser.is_at_end(self) -> Bool { @peek() is none }
 // Accepts the next token, whatever it is. Look first: there has to be one.
 pub fn Parser.advance(edit self) {
   require @position() < @tokens.size
+  claim @position() == (old self).position() + 1
 
   @builder.add_token()
 }

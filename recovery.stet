@@ -47,6 +47,9 @@ fn Parser.next_stop(self, from: Size, wanted: [T.Kind], followed_by: [T.Kind]) -
   proved require from <= @tokens.size
   claim from <= result <= @tokens.size
   claim every index in from..result { not @is_declared_at(index) }
+  claim result == @tokens.size
+    or @is_declared_at(result)
+    or (wanted + followed_by).has(@tokens[result].kind())
 
   for index in from..@tokens.size {
     kind = @tokens[index].kind()
@@ -54,6 +57,10 @@ fn Parser.next_stop(self, from: Size, wanted: [T.Kind], followed_by: [T.Kind]) -
   }
 
   @tokens.size
+}
+
+fn Parser.can_skip(self, index: Size) -> Bool {
+  @tokens.get(index) is some(token) and not @nesting.resumes_at(token.kind())
 }
 
 // Gathers the tokens before `end`, if there are any, into an error node.
@@ -67,6 +74,8 @@ fn Parser.skip_to(edit self, end: Size, take expected: Expected<T.Kind>) {
 }
 
 fn Parser.record_missing(edit self, take expected: Expected<T.Kind>) {
+  claim @position() == (old self).position()
+
   @reporter.report(Span { start: @position(), end: @position() }, :expected(expected))
   @builder.add_missing(expected)
 }

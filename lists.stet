@@ -1,0 +1,142 @@
+// Lists of items, with or without separators.
+
+part of descent
+
+pub data ListShape<K: Owned> {
+  // For error messages, as in "an argument".
+  description: Text,
+
+  // The kinds of token that an item can begin with.
+  starts: List<K>,
+
+  // The kinds of token that end the list, even if they could begin an item. The list leaves that
+  // token for you to accept. They're resuming points within the list, as is the separator.
+  until: List<K>,
+  separator: K? = none,
+
+  // More resuming points, such as keywords that only ever begin an item.
+  resume_at: List<K> = [],
+  allows_empty: Bool = true,
+  allows_trailing_separator: Bool = false,
+}
+
+type ListPart = nothing | item | separator
+
+// No item is tried before `next_item_from`, which is past the place where the last one was tried.
+type ListProgress { previous: ListPart = :nothing, next_item_from: Size = 0 }
+
+// Calls `parse_item` at each token that begins an item, and accepts the separators between them.
+// Missing items and separators are recorded, and other tokens are gathered into error nodes. The
+// list stops at the end, or at a resuming point that it can't use. It makes no node of its own.
+//
+// `parse_item` is never called twice at one position, so the list ends even if it consumes nothing.
+pub fn Parser.list(edit self, shape: ListShape<T.Kind>, parse_item: fn(edit Parser<T, N>)) {
+  marker = @open(resume_at: shape.resuming_points())
+  var progress = ListProgress {}
+  while @seek_item(shape, edit progress) { parse_item(edit self) }
+  @abandon(marker)
+}
+
+fn ListShape.resuming_points<K: Owned + Copy>(self) -> List<K> {
+  claim every kind in @until + @resume_at { result.has(kind) }
+  claim if @separator is some(separator) { result.has(separator) }
+
+  var kinds = @until + @resume_at
+  if @separator is some(separator) { kinds.push(separator) }
+  kinds
+}
+
+// Moves to the start of the next item, or returns false if the list has ended.
+fn Parser.seek_item(edit self, shape: ListShape<T.Kind>, edit progress: ListProgress) -> Bool {
+  claim terminates
+  claim identical(@tokens, old @tokens) and @declarations() == (old self).declarations()
+
+  // Each item begins after the last one did.
+  claim if result {
+    old progress.next_item_from <= @position() < progress.next_item_from <= @tokens.size
+      and @is_at_any(shape.starts)
+  }
+
+  // The list doesn't give up early, as long as the item function didn't move the parser back.
+  claim if not result and old progress.next_item_from <= (old self).position() + 1 {
+    @is_at_end() or @is_at_any(shape.until) or @is_declared_at(@position())
+  }
+
+  loop {
+    invariant identical(@tokens, old @tokens) and @declarations() == (old self).declarations()
+    invariant @position() >= (old self).position()
+    invariant progress.next_item_from == old progress.next_item_from
+    invariant every index in tree.skipped(@builder.pending) {
+      tree.skipped(old @builder.pending).has(index) or not (old self).is_declared_at(index)
+    }
+
+    decreases @tokens.size - @builder.position
+
+    @skip_to_list_part(shape, progress)
+    match @next_list_part(shape, progress) {
+      :separator => {
+        if progress.previous != :item { @record_missing(:construct(shape.description)) }
+        @advance()
+        progress.previous = :separator
+      }
+      :item => {
+        if shape.separator_due(progress) is some(separator) { @record_missing(:token(separator)) }
+        progress = ListProgress { previous: :item, next_item_from: @position() + 1 }
+        return true
+      }
+      :nothing => {
+        if shape.needs_item_after(progress.previous) {
+          @record_missing(:construct(shape.description))
+        }
+
+        return false
+      }
+    }
+  }
+}
+
+// Gathers the tokens before the next item or resuming point into an error node.
+fn Parser.skip_to_list_part(edit self, shape: ListShape<T.Kind>, progress: ListProgress) {
+  claim identical(@tokens, old @tokens) and identical(@nesting, old @nesting)
+  claim @position() >= (old self).position()
+  claim if progress.next_item_from <= (old self).position() + 1 {
+    @position() == @tokens.size
+      or @is_declared_at(@position())
+      or (shape.starts.has(@tokens[@position()].kind()) and @position() >= progress.next_item_from)
+  }
+
+  // If an item consumed nothing, its first token is unexpected too.
+  is_stalled = @position() < progress.next_item_from
+  from = if is_stalled and @can_skip(@position()) { @position() + 1 } else { @position() }
+  end = @next_stop(from, shape.starts, [])
+  if end == @position() { return }
+
+  if not is_stalled and shape.separator_due(progress) is some(separator) {
+    @skip_to(end, :token(separator))
+  } else {
+    @skip_to(end, :construct(shape.description))
+  }
+}
+
+fn Parser.next_list_part(self, shape: ListShape<T.Kind>, progress: ListProgress) -> ListPart {
+  kind = @peek() else return :nothing
+  if shape.until.has(kind) { return :nothing }
+
+  is_separator = shape.separator is some(separator) and separator == kind
+  is_item = shape.starts.has(kind) and @position() >= progress.next_item_from
+  if is_separator and progress.previous == :item { return :separator }
+  if is_item { :item } else if is_separator { :separator } else { :nothing }
+}
+
+// Returns the separator that has to come before another item, if one does.
+fn ListShape.separator_due<K: Owned + Copy>(self, progress: ListProgress) -> K? {
+  if progress.previous == :item { @separator } else { none }
+}
+
+fn ListShape.needs_item_after(self, previous: ListPart) -> Bool {
+  match previous {
+    :nothing => not @allows_empty
+    :item => false
+    :separator => not @allows_trailing_separator
+  }
+}

@@ -1,0 +1,80 @@
+import ./helpers { LetterParser, parsed }
+
+const plain = ListShape<Char> { description: "an item", starts: ['a', 'b'], until: [')'] }
+const commas = ListShape<Char> { ..plain, separator: ',' }
+
+// An item is "a" or "b!".
+fn item(edit parser: LetterParser) {
+  if parser.eat('b') { parser.expect_token('!') } else { parser.advance() }
+}
+
+// Parses a list, inside a construct that resumes at a semicolon, and accepts whatever follows it.
+fn list_of(source: Str, shape: ListShape<Char>, parse_item: fn(edit LetterParser)) -> Text {
+  parsed(source, (edit parser) => {
+    marker = parser.open(resume_at: [';'])
+    parser.list(shape, parse_item)
+    parser.close(marker, "list")
+    while not parser.is_at_end() { parser.advance() }
+  })
+}
+
+fn comma_list(source: Str) -> Text { list_of(source, commas, item) }
+
+test comma_list {
+  ""       => "(root (list))"
+  "a,b!)a" => "(root (list a , b !) ) a)"
+  "a;a"    => "(root (list a) ; a)"
+  "aa"     => "(root (list a <missing ,> a)) | 1..1 expected ,"
+  "a,,a"   => "(root (list a , <missing an item> , a)) | 2..2 expected an item"
+  ",a"     => "(root (list <missing an item> , a)) | 0..0 expected an item"
+  "a,)"    => "(root (list a , <missing an item>) )) | 2..2 expected an item"
+  "a??,a"  => "(root (list a <error ? ?> , a)) | 1..3 expected ,"
+  "a,?a"   => "(root (list a , <error ?> a)) | 2..3 expected an item"
+  "a?a"    => "(root (list a <error ?> <missing ,> a)) | 1..2 expected ,"
+  "?;a"    => "(root (list <error ?>) ; a) | 0..1 expected an item"
+  "b,a"    => "(root (list b <missing !> , a)) | 1..1 expected !"
+  "b)!"    => "(root (list b <missing !>) ) !) | 1..1 expected !"
+}
+
+test "a list without separators skips to the next item" {
+  expect list_of("a,?aa)", plain, item)
+    == "(root (list a <error , ?> a a) )) | 1..3 expected an item"
+}
+
+test "a trailing separator can be allowed, but not a lone one" {
+  shape = ListShape { ..commas, allows_trailing_separator: true }
+  expect list_of("a,)", shape, item) == "(root (list a ,) ))"
+  expect list_of(",)", shape, item) == "(root (list <missing an item> ,) )) | 0..0 expected an item"
+}
+
+test "a list can need an item" {
+  shape = ListShape { ..commas, allows_empty: false }
+  expect list_of("a", shape, item) == "(root (list a))"
+  expect list_of(")", shape, item) == "(root (list <missing an item>) )) | 0..0 expected an item"
+}
+
+test "a broken item doesn't swallow the next, if its start is a resuming point" {
+  expect list_of("ba", plain, item) == "(root (list b <error a> <missing !>)) | 1..2 expected !"
+  expect list_of("ba", ListShape { ..plain, resume_at: ['a'] }, item)
+    == "(root (list b <missing !> a)) | 1..1 expected !"
+}
+
+test "a token that ends the list doesn't begin an item" {
+  expect list_of("ab!", ListShape { ..plain, until: ['b'] }, item) == "(root (list a) b !)"
+}
+
+fn only_a(edit parser: LetterParser) { _ = parser.eat('a') }
+
+test "a token that the item function leaves is skipped" {
+  expect list_of("b?ab", plain, only_a)
+    == "(root (list <error b ?> a <error b>)) | 0..2 expected an item | 3..4 expected an item"
+}
+
+test "a resuming point that the item function leaves stops the list" {
+  expect list_of("a;a", ListShape { ..plain, starts: ['a', ';'] }, only_a) == "(root (list a) ; a)"
+}
+
+test "items can be empty, if the separator is among their starts" {
+  shape = ListShape { ..commas, starts: ['a', ','] }
+  expect list_of(",a,,a", shape, only_a) == "(root (list , a , , a))"
+}
