@@ -6,6 +6,9 @@
   node is complete, and there is one diagnostic.
 - **How long does an error suppress the ones that follow?** Until the grammar accepts one token.
   Tokens that recovery skips don't count.
+- **How deep may input nest?** The spec gives no limit, but a recursive parser with none overflows
+  the stack on a long run of `(`, and then there is no tree. So there is a `depth_limit`, which is
+  1000 unless the caller sets it. Going past it is a diagnostic, and the tree is still complete.
 
 ## Rules that must always hold
 1. Every token I pass in appears in the tree exactly once, in order, however broken the input is.
@@ -13,4 +16,4 @@
 3. A list always advances or stops, even if my item function consumes nothing.
 4. No position gets more than one error, and follow-on errors aren't reported.
 5. Suppression never hides a mistake: whatever is missing or skipped lies within a diagnostic.
-6. Input that matches my grammar gets no diagnostic, missing token or error node.
+6. Input that matches my grammar, within the depth limit, gets no diagnostic, missing token or error node.

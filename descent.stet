@@ -25,12 +25,20 @@ pub trait Token {
   kind(self) -> Self.Kind uses nothing
 }
 
+// At a few calls for each level, this fits a native stack with room to spare.
+pub const default_depth_limit = 1000
+
 // N is the type of a node's kind.
 pub unique type Parser<T: Token, N: Owned> {
   pub readonly tokens: [T],
   builder: Builder<T.Kind, N>,
   reporter: Reporter<T.Kind>,
   nesting: Nesting<T.Kind>,
+  depth_limit: Size,
+
+  // This is set when a token is accepted beyond the limit, and not when a marker is opened there,
+  // so that a token which the grammar has just looked at is still there after `open`.
+  is_too_deep: Bool = false,
 }
   claim @reporter.reach() <= @builder.position <= @tokens.size
   claim every fault in tree.faults(@builder.pending) {
@@ -57,8 +65,17 @@ pub type Checkpoint { child: Size, position: Size }
 
 pub data Parsed<K: Owned, N: Owned> { root: Node<K, N>, diagnostics: List<Diagnostic<K>> }
 
-pub fn Parser.new(tokens: [T]) -> Parser<T, N> {
-  Parser { tokens, builder: Builder.new(), reporter: Reporter.new(), nesting: Nesting.new() }
+// `depth_limit` keeps deep input from overflowing the stack. If a token is accepted while more
+// markers and lists than that are open, it's reported as too deep, and the input then seems to have
+// ended until the grammar is back within the limit.
+pub fn Parser.new(tokens: [T], depth_limit: Size = default_depth_limit) -> Parser<T, N> {
+  Parser {
+    tokens,
+    builder: Builder.new(),
+    reporter: Reporter.new(),
+    nesting: Nesting.new(),
+    depth_limit,
+  }
 }
 
 // The index of the next token.
@@ -66,6 +83,7 @@ pub fn Parser.position(self) -> Size { @builder.position }
 
 // Returns the kind of the next token, or of one that's further ahead. Returns none past the end.
 pub fn Parser.peek(self, ahead: Size = 0) -> T.Kind? {
+  if @is_too_deep { return none }
   (try @tokens.get(@position() + ahead)).kind()
 }
 
@@ -79,6 +97,12 @@ pub fn Parser.is_at_end(self) -> Bool { @peek() is none }
 pub fn Parser.advance(edit self) {
   require @position() < @tokens.size
   claim @position() == (old self).position() + 1
+
+  if @nesting.depth() > @depth_limit {
+    span = Span { start: @position(), end: @position() + 1 }
+    @reporter.report(span, :too_deep(@depth_limit))
+    @is_too_deep = true
+  }
 
   @builder.add_token()
 }
@@ -138,6 +162,7 @@ pub fn Parser.abandon(edit self, take marker: Marker) {
 fn Parser.end_construct(edit self, take marker: Marker) -> Size {
   Marker { depth } = take marker
   if depth != @nesting.depth() { panic("close the innermost marker first") }
+  if depth - 1 <= @depth_limit { @is_too_deep = false }
   @nesting.leave()
 }
 

@@ -106,3 +106,33 @@ test "a checkpoint that a node has closed across is refused" {
     parser.abandon(parser.open_at(inside))
   })
 }
+
+fn negation(edit parser: LetterParser) {
+  if not parser.expect_start(['-', '1'], "a value") or parser.eat('1') { return }
+  marker = parser.open()
+  parser.expect_token('-')
+  negation(edit parser)
+  parser.close(marker, "minus")
+}
+
+test "input at the depth limit is accepted, and one level more is reported" {
+  expect parsed("--1", negation, depth_limit: 2) == "(root (minus - (minus - 1)))"
+  expect parsed("----1", negation, depth_limit: 2)
+    == "(root (minus - (minus - (minus - <missing a value>))) <error - 1>)"
+      + " | 2..5 nested more than 2 levels deep"
+}
+
+fn negations(edit parser: LetterParser) {
+  parser.list(ListShape { description: "a value", starts: ['-', '1'], until: [] }, negation)
+}
+
+test "parsing goes on once it's back within the depth limit" {
+  expect parsed("--1-1", negations, depth_limit: 2)
+    == "(root (minus - (minus - <missing a value>)) 1 (minus - 1))"
+      + " | 1..2 nested more than 2 levels deep"
+}
+
+test "very deep input doesn't overflow the stack" {
+  expect parsed("-".repeat(300_000), negation)
+    .ends_with(") | 1000..300000 nested more than 1000 levels deep")
+}

@@ -2,13 +2,14 @@
 
 import ./tree { Expected, Span }
 
-// `custom` is a message from the grammar.
-pub type Problem<K: Owned> = expected(Expected<K>) | custom(Text)
+// `too_deep` holds the parser's `depth_limit`, and `custom` is a message from the grammar.
+pub type Problem<K: Owned> = expected(Expected<K>) | too_deep(Size) | custom(Text)
 
 pub Problem<K: Owned + Shown> is Shown {
   fn text(self) -> Text {
     match self {
       :expected(wanted) => "expected {wanted}"
+      :too_deep(limit) => "nested more than {limit} levels deep"
       :custom(message) => message
     }
   }

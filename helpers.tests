@@ -1,5 +1,5 @@
 // A language for tests, in which each character is a token and is its own kind.
-import ./descent { Parser, Token }
+import ./descent { Parser, Token, default_depth_limit }
 
 pub data Letter { character: Char }
 
@@ -14,9 +14,13 @@ pub fn letters(source: Str) -> List<Letter> {
 }
 
 // Parses the source, and returns the outline of its tree, followed by its diagnostics.
-pub fn parsed(source: Str, grammar: fn(edit LetterParser)) -> Text {
+pub fn parsed(
+  source: Str,
+  grammar: fn(edit LetterParser),
+  depth_limit: Size = default_depth_limit,
+) -> Text {
   tokens = letters(source)
-  var parser = LetterParser.new(tokens)
+  var parser = LetterParser.new(tokens, depth_limit)
   grammar(edit parser)
   result = parser.finish("root")
   var text = result.root.outline(index => "{tokens[index].character}")
