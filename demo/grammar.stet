@@ -1,0 +1,162 @@
+// A parser for a small language:
+//
+//   statement  = "let" identifier "=" expression ";" | if | block | expression ";"
+//   if         = "if" expression block ["else" (if | block)]
+//   block      = "{" statement* "}"
+//   expression = operand (("+" | "-" | "*") operand)*
+//   operand    = "-" operand | (identifier | number | "(" expression ")") arguments*
+//   arguments  = "(" [expression ("," expression)*] ")"
+
+import descent { ListShape, Parsed }
+import ./lexer { Kind, Token }
+
+pub type Syntax =
+  | file
+  | let_statement
+  | if_statement
+  | block
+  | expression_statement
+  | binary
+  | negation
+  | group
+  | call
+  | arguments
+
+type Parser = descent.Parser<Token, Syntax>
+
+const expression_starts: List<Kind> = [:identifier, :number, :open_paren, :minus]
+const keywords: List<Kind> = [:let_keyword, :if_keyword]
+const statement_starts: List<Kind> = expression_starts + keywords + [:open_brace]
+
+// A keyword can only begin a statement, so a broken statement shouldn't swallow one.
+const file_statements = ListShape<Kind> {
+  description: "a statement",
+  starts: statement_starts,
+  until: [],
+  resume_at: keywords,
+}
+
+const block_statements = ListShape<Kind> { ..file_statements, until: [:close_brace] }
+
+const argument_list = ListShape<Kind> {
+  description: "an argument",
+  starts: expression_starts,
+  until: [:close_paren],
+  separator: :comma,
+}
+
+pub fn parse(tokens: [Token]) -> Parsed<Kind, Syntax> {
+  var parser = Parser.new(tokens)
+  parser.list(file_statements, statement)
+  parser.finish(:file)
+}
+
+fn statement(edit parser: Parser) {
+  match parser.peek() {
+    some(:let_keyword) => let_statement(edit parser)
+    some(:if_keyword) => if_statement(edit parser)
+    some(:open_brace) => block(edit parser)
+    else => expression_statement(edit parser)
+  }
+}
+
+fn let_statement(edit parser: Parser) {
+  marker = parser.open(resume_at: [:semicolon])
+  parser.advance()
+  parser.expect_token(:identifier, followed_by: [:equals])
+  parser.expect_token(:equals, followed_by: expression_starts)
+  expression(edit parser)
+  parser.expect_token(:semicolon, followed_by: statement_starts)
+  parser.close(marker, :let_statement)
+}
+
+fn expression_statement(edit parser: Parser) {
+  marker = parser.open(resume_at: [:semicolon])
+  expression(edit parser)
+  parser.expect_token(:semicolon, followed_by: statement_starts)
+  parser.close(marker, :expression_statement)
+}
+
+fn if_statement(edit parser: Parser) {
+  marker = parser.open()
+  parser.advance()
+
+  // This marker makes no node. It declares resuming points for just a part of the statement.
+  before_else = parser.open(resume_at: [:else_keyword, :open_brace])
+  expression(edit parser)
+  block(edit parser)
+  parser.abandon(before_else)
+
+  if parser.eat(:else_keyword) {
+    if parser.is_at(:if_keyword) { if_statement(edit parser) } else { block(edit parser) }
+  }
+
+  parser.close(marker, :if_statement)
+}
+
+fn block(edit parser: Parser) {
+  marker = parser.open(resume_at: [:close_brace])
+  if parser.expect_token(:open_brace) {
+    parser.list(block_statements, statement)
+    parser.expect_token(:close_brace)
+  }
+
+  parser.close(marker, :block)
+}
+
+table precedence(kind: Kind) -> Int? {
+  :plus or :minus => 1
+  :star           => 2
+  else            => none
+}
+
+// Parses operands, and the operators between them whose precedence is above `floor`.
+fn expression(edit parser: Parser, floor: Int = 0) {
+  start = parser.checkpoint()
+  operand(edit parser)
+  while parser.peek() is some(kind) and precedence(kind) is some(level) and level > floor {
+    marker = parser.open_at(start)
+    parser.advance()
+    expression(edit parser, level)
+    parser.close(marker, :binary)
+  }
+}
+
+fn operand(edit parser: Parser) {
+  if not parser.expect_start(expression_starts, "an expression") { return }
+  start = parser.checkpoint()
+  match parser.peek() {
+    some(:minus) => negation(edit parser)
+    some(:open_paren) => group(edit parser)
+    else => parser.advance()
+  }
+
+  while parser.is_at(:open_paren) {
+    marker = parser.open_at(start)
+    arguments(edit parser)
+    parser.close(marker, :call)
+  }
+}
+
+fn negation(edit parser: Parser) {
+  marker = parser.open()
+  parser.advance()
+  operand(edit parser)
+  parser.close(marker, :negation)
+}
+
+fn group(edit parser: Parser) {
+  marker = parser.open(resume_at: [:close_paren])
+  parser.advance()
+  expression(edit parser)
+  parser.expect_token(:close_paren)
+  parser.close(marker, :group)
+}
+
+fn arguments(edit parser: Parser) {
+  marker = parser.open(resume_at: [:close_paren])
+  parser.advance()
+  parser.list(argument_list, expression)
+  parser.expect_token(:close_paren)
+  parser.close(marker, :arguments)
+}

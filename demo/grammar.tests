@@ -1,0 +1,133 @@
+import descent { Span }
+import ./lexer
+
+fn outline(source: Str) -> Text {
+  tokens = lexer.tokenize(source)
+  parse(tokens).root.outline(index => tokens[index].text)
+}
+
+fn errors(source: Str) -> List<Text> {
+  parse(lexer.tokenize(source)).diagnostics.map(each => "{each.span.start}: {each.problem}")
+}
+
+test "operators group by precedence, and then to the left" {
+  expect outline("1 - 2 - -f(3) * 4;")
+    == "(file (expression_statement (binary (binary 1 - 2) - "
+      + "(binary (negation - (call f (arguments ( 3 )))) * 4)) ;))"
+}
+
+test "a half-typed statement leaves the next one whole" {
+  expect outline("let x = f(1, let y = 2;")
+    == "(file (let_statement let x = (call f (arguments ( 1 , <missing an argument> <missing ')'>))"
+      + " <missing ';'>) (let_statement let y = 2 ;))"
+}
+
+test errors {
+  "let = 1;"             => ["1: expected identifier"]
+  "let x 1;"             => ["2: expected '='"]
+  "let x = 1 f();"       => ["4: expected ';'"]
+  "let"                  => ["1: expected identifier"]
+  "f(((1"                => ["5: expected ')'"]
+  "f(1 2);"              => ["3: expected ','"]
+  "1 + é € 2;"           => ["2: expected an expression"]
+  `if { f(); }`          => ["1: expected an expression"]
+  `if a { f( } else { }` => ["5: expected ')'"]
+  `if a { f(); else { }` => ["7: expected '}'"]
+  `} f(); )`             => ["0: expected a statement", "5: expected a statement"]
+}
+
+// Checks what has to hold of any parse, from the tree alone.
+fn expect_sound(tokens: [Token], parsed: Parsed<Kind, Syntax>) {
+  var seen = List<Size>(), faults = List<Span>()
+  parsed.root.walk((element, _) => match element {
+    :token(index) => seen.push(index)
+    :missing(_) => faults.push(element.span())
+    :error(span) => {
+      faults.push(span)
+      for index in span.start..span.end {
+        // The file's list declares these, so they're never skipped.
+        expect tokens[index].kind is not :let_keyword | :if_keyword
+        seen.push(index)
+      }
+    }
+    :node(_) => {}
+  })
+
+  expect seen == List.filled_by(tokens.size, index => index)
+  spans = parsed.diagnostics.map(diagnostic => diagnostic.span)
+  for i in 1..spans.size { expect spans[i - 1].end < spans[i].start }
+  expect faults.all(fault => spans.any(span => span.start <= fault.start and fault.end <= span.end))
+  expect spans.all(span => faults.any(fault => fault.start == span.start))
+}
+
+fn tokens_of(kinds: [Kind]) -> List<Token> {
+  kinds.map(kind => Token { kind, text: "", offset: 0 })
+}
+
+test "any tokens make a sound tree" (kinds: List<Kind>) {
+  tokens = tokens_of(kinds)
+  expect_sound(tokens, parse(tokens))
+}
+
+test "every sequence of three tokens makes a sound tree" {
+  for first in Kind.all {
+    for second in Kind.all {
+      for third in Kind.all {
+        tokens = tokens_of([first, second, third])
+        expect_sound(tokens, parse(tokens))
+      }
+    }
+  }
+}
+
+type Value = number | negated(Value) | sum(Value, Value) | call(List<Value>)
+type Statement = define(Value) | evaluate(Value) | choose(Value, List<Statement>, List<Statement>)
+
+fn value_source(value: Value) -> Text {
+  match value {
+    :number => "1"
+    :negated(inner) => "-({value_source(inner)})"
+    :sum(left, right) => "{value_source(left)} + {value_source(right)}"
+    :call(values) => "f({values.map(value_source).join(", ")})"
+  }
+}
+
+fn program_source(statements: [Statement]) -> Text {
+  statements
+    .map(each => match each {
+      :define(value) => "let x = {value_source(value)};"
+      :evaluate(value) => "{value_source(value)};"
+      :choose(value, yes, no) => {
+        "if {value_source(value)} \{ {program_source(yes)} } else \{ {program_source(no)} }"
+      }
+    })
+    .join("\n")
+}
+
+test "a correct program has no errors" (program: List<Statement>) {
+  tokens = lexer.tokenize(program_source(program))
+  parsed = parse(tokens)
+  expect parsed.diagnostics.is_empty() and parsed.root.children.size == program.size
+  expect_sound(tokens, parsed)
+}
+
+test "a program that's cut short has at most one error, at its end" (
+  program: List<Statement>,
+  cut: u16,
+) {
+  whole = lexer.tokenize(program_source(program))
+  tokens = whole[..Int(cut) % (whole.size + 1)]
+  parsed = parse(tokens)
+  expect parsed.diagnostics.all(each => each.span == Span { start: tokens.size, end: tokens.size })
+  expect_sound(tokens, parsed)
+}
+
+test "a stray character is reported where it stands" {
+  whole = lexer.tokenize(`let x = f(1, -y) * 2; if x { g(); } else { (x); }`)
+  at = each(0..whole.size + 1)
+  var tokens = copy whole
+  tokens.insert(at, Token { kind: :unknown, text: "$", offset: 0 })
+  parsed = parse(tokens)
+  expect parsed.diagnostics.first()?.span.start == at
+  expect_sound(tokens, parsed)
+}
