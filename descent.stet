@@ -45,15 +45,15 @@ pub unique type Parser<T: Token, N: Owned> {
     diagnostics.covers(@reporter.diagnostics, fault)
   }
   claim every pub method except [list] {
-    @tokens.size == old @tokens.size and @position() >= (old self).position()
+    identical(@tokens, old @tokens) and @position() >= (old self).position()
   }
 
   // No call puts a token in an error node if a construct that was open had declared its kind.
   // `list` is left out, here and above, since it runs the caller's code. Its own moves are all made
   // by `seek_item`.
   claim every method except [list] {
-    every index in tree.skipped(@builder.pending) {
-      tree.skipped(old @builder.pending).has(index) or not (old self).is_declared_at(index)
+    every index in @skipped() {
+      (old self).skipped().has(index) or not (old self).is_declared_at(index)
     }
   }
 
@@ -171,6 +171,7 @@ fn Parser.end_construct(edit self, take marker: Marker) -> Size {
 pub fn Parser.finish(take self, take kind: N) -> Parsed<T.Kind, N> {
   require @nesting.depth() == 0
   claim tree.leaves(result.root.children) == range_list(0, old @tokens.size)
+  claim result.root.span == Span { start: 0, end: old @tokens.size }
   claim diagnostics.are_apart(result.diagnostics)
   claim every fault in tree.faults(result.root.children) {
     diagnostics.covers(result.diagnostics, fault)
@@ -188,6 +189,16 @@ pub spec fn Parser.declarations(self) -> [[T.Kind]] { @nesting.declarations }
 // Whether an open construct has declared the token at this index as a resuming point.
 pub spec fn Parser.is_declared_at(self, index: Int) -> Bool {
   0 <= index < @tokens.size and @declarations().any(kinds => kinds.has(@tokens[index].kind()))
+}
+
+// The indexes of the tokens that recovery has put in error nodes so far.
+pub spec fn Parser.skipped(self) -> [Int] { tree.skipped(@builder.pending) }
+
+pub spec fn Parser.is_within_depth_limit(self) -> Bool { @nesting.depth() <= @depth_limit }
+
+pub spec fn Parser.has_same_errors(self, other: Parser<T, N>) -> Bool {
+  identical(@reporter, other.reporter)
+    and tree.faults(@builder.pending) == tree.faults(other.builder.pending)
 }
 
 spec fn all_but_last<K: Exact>(lists: [[K]]) -> [[K]] { lists[..max(lists.size - 1, 0)] }

@@ -31,15 +31,22 @@ type ListProgress { previous: ListPart = :nothing, next_item_from: Size = 0 }
 //
 // `parse_item` is never called twice at one position, so the list ends even if it consumes nothing.
 pub fn Parser.list(edit self, shape: ListShape<T.Kind>, parse_item: fn(edit Parser<T, N>)) {
+  // A claim here would have to be proved again for each caller's item function, so the claims are
+  // on `seek_item` and in proved.stet.
   marker = @open(resume_at: shape.resuming_points())
   var progress = ListProgress {}
-  while @seek_item(shape, edit progress) { parse_item(edit self) }
+  loop {
+    decreases Size.max_items() - progress.next_item_from
+
+    if not @seek_item(shape, edit progress) { break }
+    parse_item(edit self)
+  }
+
   @abandon(marker)
 }
 
-fn ListShape.resuming_points<K: Owned + Copy>(self) -> List<K> {
-  claim every kind in @until + @resume_at { result.has(kind) }
-  claim if @separator is some(separator) { result.has(separator) }
+fn ListShape.resuming_points<K: Equal + Copy + Owned>(self) -> List<K> {
+  claim every kind: K { result.has(kind) == @declares(kind) }
 
   var kinds = @until + @resume_at
   if @separator is some(separator) { kinds.push(separator) }
@@ -49,6 +56,7 @@ fn ListShape.resuming_points<K: Owned + Copy>(self) -> List<K> {
 // Moves to the start of the next item, or returns false if the list has ended.
 fn Parser.seek_item(edit self, shape: ListShape<T.Kind>, edit progress: ListProgress) -> Bool {
   claim terminates
+  claim never panics
   claim identical(@tokens, old @tokens) and @declarations() == (old self).declarations()
 
   // Each item begins after the last one did.
@@ -66,8 +74,8 @@ fn Parser.seek_item(edit self, shape: ListShape<T.Kind>, edit progress: ListProg
     invariant identical(@tokens, old @tokens) and @declarations() == (old self).declarations()
     invariant @position() >= (old self).position()
     invariant progress.next_item_from == old progress.next_item_from
-    invariant every index in tree.skipped(@builder.pending) {
-      tree.skipped(old @builder.pending).has(index) or not (old self).is_declared_at(index)
+    invariant every index in @skipped() {
+      (old self).skipped().has(index) or not (old self).is_declared_at(index)
     }
 
     decreases @tokens.size - @builder.position
@@ -139,4 +147,9 @@ fn ListShape.needs_item_after(self, previous: ListPart) -> Bool {
     :item => false
     :separator => not @allows_trailing_separator
   }
+}
+
+// Whether this kind is a resuming point within the list.
+pub spec fn ListShape.declares<K: Equal + Owned>(self, kind: K) -> Bool {
+  @until.has(kind) or @resume_at.has(kind) or (@separator is some(separator) and separator == kind)
 }

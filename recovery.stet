@@ -8,6 +8,13 @@ part of descent
 // `followed_by`, a resuming point or the end. Unless it found the token, it then records it as
 // missing.
 pub fn Parser.expect_token(edit self, kind: T.Kind, followed_by: [T.Kind] = []) -> ignorable Bool {
+  claim never panics
+
+  // The token that the grammar wants is accepted with no error, unless it's nested too deeply.
+  claim if (old self).is_at(kind) and (old self).is_within_depth_limit() {
+    result and @position() == (old self).position() + 1 and @has_same_errors(old self)
+  }
+
   if not @is_at(kind) and not @recover([kind], :token(kind), followed_by) { return false }
   @advance()
   true
@@ -22,6 +29,10 @@ pub fn Parser.expect_start(
   description: Str,
   followed_by: [T.Kind] = [],
 ) -> Bool {
+  claim never panics
+  claim result == @is_at_any(starts)
+  claim if (old self).is_at_any(starts) { result and identical(self, old self) }
+
   @is_at_any(starts) or @recover(starts, :construct(description), followed_by)
 }
 

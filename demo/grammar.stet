@@ -51,6 +51,7 @@ pub fn parse(tokens: [Token]) -> Parsed<Kind, Syntax> {
   parser.finish(:file)
 }
 
+// allow(may-not-terminate): each level accepts a token and opens a marker, which the kit limits.
 fn statement(edit parser: Parser) {
   match parser.peek() {
     some(:let_keyword) => let_statement(edit parser)
@@ -111,6 +112,7 @@ table precedence(kind: Kind) -> Int? {
 }
 
 // Parses operands, and the operators between them whose precedence is above `floor`.
+// allow(may-not-terminate): each level accepts a token and opens a marker, which the kit limits.
 fn expression(edit parser: Parser, floor: Int = 0) {
   start = parser.checkpoint()
   operand(edit parser)
