@@ -17,3 +17,15 @@
 4. No position gets more than one error, and follow-on errors aren't reported.
 5. Suppression never hides a mistake: whatever is missing or skipped lies within a diagnostic.
 6. Input that matches my grammar, within the depth limit, gets no diagnostic, missing token or error node.
+
+## Other rules that a user would notice
+- A wrong token in place of the wanted one gives both an error node and a missing token.
+- A list takes a token that can begin an item as an item, even if an enclosing construct resumes at
+  it or a separator was due. The separator is then recorded as missing.
+- A list's `starts` aren't resuming points for the constructs inside it, unless they're also in its
+  `resume_at`.
+- If an item function consumes nothing, the list skips that token. If the token is a resuming point,
+  the list stops instead, unless it's the list's separator.
+- A separator with no item before it gives a missing item, even if trailing separators are allowed.
+- Past the depth limit, the grammar sees the end of the input, so that construct's closing bracket is
+  recorded as missing. The brackets that are left over can then cause one more error further on.
