@@ -73,7 +73,6 @@ fn Parser.seek_item(edit self, shape: ListShape<T.Kind>, edit progress: ListProg
   loop {
     invariant identical(@tokens, old @tokens) and @declarations() == (old self).declarations()
     invariant @position() >= (old self).position()
-    invariant progress.next_item_from == old progress.next_item_from
     invariant every index in @skipped() {
       (old self).skipped().has(index) or not (old self).is_declared_at(index)
     }

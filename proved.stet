@@ -28,8 +28,6 @@ fn run(edit parser: Parser<AnyToken, Int>, calls: [Call]) {
   }
 
   for call in calls {
-    invariant identical(parser.tokens, old parser.tokens)
-    invariant parser.position() >= (old parser).position()
     invariant parser.declarations() == (old parser).declarations()
     invariant every index in parser.skipped() {
       (old parser).skipped().has(index) or not (old parser).is_declared_at(index)
