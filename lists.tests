@@ -63,6 +63,12 @@ test "a token that ends the list doesn't begin an item" {
   expect list_of("ab!", ListShape { ..plain, until: ['b'] }, item) == "(root (list a) b !)"
 }
 
+test "each of several tokens ends the list, even one that could begin an item or separate two" {
+  shape = ListShape { ..commas, until: [')', 'b', ','] }
+  end = each(")", "b", ",")
+  expect list_of("a{end}a", shape, item) == "(root (list a) {end} a)"
+}
+
 fn only_a(edit parser: LetterParser) { _ = parser.eat('a') }
 
 test "a token that the item function leaves is skipped" {

@@ -3,50 +3,53 @@ import ./descent { ListShape }
 import ./helpers { LetterParser, parsed }
 
 // With few kinds, the input and the grammar often name the same one.
-type Kind = a | b | c | d
+type Kind = a | b | c | d | e
+
+// A longer list would usually have every kind, and then recovery would skip nothing.
+type Kinds = List<Kind> where it.size <= 3
 
 data Shape {
   starts: List<Kind>,
-  until: Kind?,
+  until: Kinds,
   separator: Kind?,
-  resume_at: Kind?,
+  resume_at: Kinds,
   allows_empty: Bool,
   allows_trailing_separator: Bool,
 }
 
 type Rule =
   | eat(Kind)
-  | expect_token(Kind, Kind?)
-  | expect_start(List<Kind>, Kind?)
+  | expect_token(Kind, Kinds)
+  | expect_start(List<Kind>, Kinds)
   | report
-  | node(Kind?, List<Rule>)
-  | node_after(List<Rule>, Kind?, List<Rule>)
+  | node(Kinds, List<Rule>)
+  | node_after(List<Rule>, Kinds, List<Rule>)
   | list(Shape, List<Rule>)
 
 fn letter(kind: Kind) -> Char { kind.name.char_list()[0] }
 
-fn just(kind: Kind?) -> List<Char> {
-  if kind is some(it) { [letter(it)] } else { [] }
+fn just(kind: Kind?) -> List<Kind> {
+  if kind is some(it) { [it] } else { [] }
 }
 
 fn run(edit parser: LetterParser, rules: [Rule]) {
   for rule in rules {
     match rule {
       :eat(kind) => _ = parser.eat(letter(kind))
-      :expect_token(kind, follow) => parser.expect_token(letter(kind), just(follow))
+      :expect_token(kind, follow) => parser.expect_token(letter(kind), follow.map(letter))
       :expect_start(starts, follow) => {
-        if parser.expect_start(starts.map(letter), "start", just(follow)) { parser.advance() }
+        if parser.expect_start(starts.map(letter), "start", follow.map(letter)) { parser.advance() }
       }
       :report => parser.report("wrong")
       :node(resume_at, inside) => {
-        marker = parser.open(just(resume_at))
+        marker = parser.open(resume_at.map(letter))
         run(edit parser, inside)
         parser.close(marker, "node")
       }
       :node_after(first, resume_at, rest) => {
         start = parser.checkpoint()
         run(edit parser, first)
-        marker = parser.open_at(start, just(resume_at))
+        marker = parser.open_at(start, resume_at.map(letter))
         run(edit parser, rest)
         parser.close(marker, "node")
       }
@@ -54,9 +57,9 @@ fn run(edit parser: LetterParser, rules: [Rule]) {
         list_shape = ListShape {
           description: "item",
           starts: shape.starts.map(letter),
-          until: just(shape.until),
+          until: shape.until.map(letter),
           separator: shape.separator.map(letter),
-          resume_at: just(shape.resume_at),
+          resume_at: shape.resume_at.map(letter),
           allows_empty: shape.allows_empty,
           allows_trailing_separator: shape.allows_trailing_separator,
         }
@@ -76,7 +79,7 @@ type Model {
   is_suppressing: Bool = false,
 }
 
-fn Model.sees(self, kinds: [Kind?]) -> Bool { @at < @input.size and kinds.has(@input[@at]) }
+fn Model.sees(self, kinds: [Kind]) -> Bool { @at < @input.size and kinds.has(@input[@at]) }
 
 fn Model.accept(edit self) {
   @outline.add(" {@input[@at].name}")
@@ -95,7 +98,7 @@ fn Model.miss(edit self, what: Str) {
 }
 
 // Skips tokens until one of `stops`. The first one is skipped unless it's one of `first_stops`.
-fn Model.skip(edit self, what: Str, first_stops: [Kind?], stops: [Kind?]) {
+fn Model.skip(edit self, what: Str, first_stops: [Kind], stops: [Kind]) {
   if @at == @input.size or @sees(first_stops) { return }
   @complain("expected {what}")
   @outline.add(" <error")
@@ -109,21 +112,21 @@ fn Model.skip(edit self, what: Str, first_stops: [Kind?], stops: [Kind?]) {
   @errors[@errors.size - 1].1 = @at
 }
 
-fn Model.want(edit self, what: Str, kinds: [Kind?], resume: [Kind?]) {
+fn Model.want(edit self, what: Str, kinds: [Kind], resume: [Kind]) {
   @skip(what, kinds + resume, kinds + resume)
   if @sees(kinds) { @accept() } else { @miss(what) }
 }
 
-fn Model.node(edit self, first: [Rule], resume_at: Kind?, rest: [Rule], resume: [Kind?]) {
+fn Model.node(edit self, first: [Rule], resume_at: [Kind], rest: [Rule], resume: [Kind]) {
   @outline.add(" (node")
   @run(first, resume)
-  @run(rest, resume + [resume_at])
+  @run(rest, resume + resume_at)
   @outline.add(")")
 }
 
-fn Model.list(edit self, shape: Shape, item: [Rule], outer: [Kind?]) {
-  resume = outer + [shape.until, shape.separator, shape.resume_at]
-  starts = shape.starts.map(kind => some(kind))
+fn Model.list(edit self, shape: Shape, item: [Rule], outer: [Kind]) {
+  resume = outer + shape.until + just(shape.separator) + shape.resume_at
+  starts = shape.starts
   var needs_item = not shape.allows_empty, is_after_item = false, tried_at = Set<Size>()
   loop {
     due = if is_after_item { shape.separator } else { none }
@@ -133,13 +136,13 @@ fn Model.list(edit self, shape: Shape, item: [Rule], outer: [Kind?]) {
       @skip(due?.name else "item", resume + starts, resume + starts)
     }
 
-    if @sees([shape.until]) { break }
-    if @sees(starts) and not tried_at.has(@at) and not @sees([due]) {
+    if @sees(shape.until) { break }
+    if @sees(starts) and not tried_at.has(@at) and not @sees(just(due)) {
       if due is some(separator) { @miss(separator.name) }
       tried_at.add(@at)
       @run(item, resume)
       (needs_item, is_after_item) = (false, true)
-    } else if @sees([shape.separator]) {
+    } else if @sees(just(shape.separator)) {
       if not is_after_item { @miss("item") }
       @accept()
       (needs_item, is_after_item) = (not shape.allows_trailing_separator, false)
@@ -151,14 +154,12 @@ fn Model.list(edit self, shape: Shape, item: [Rule], outer: [Kind?]) {
   if needs_item { @miss("item") }
 }
 
-fn Model.run(edit self, rules: [Rule], resume: [Kind?]) {
+fn Model.run(edit self, rules: [Rule], resume: [Kind]) {
   for rule in rules {
     match rule {
       :eat(kind) => if @sees([kind]) { @accept() }
-      :expect_token(kind, follow) => @want(kind.name, [kind], resume + [follow])
-      :expect_start(starts, follow) => {
-        @want("start", starts.map(kind => some(kind)), resume + [follow])
-      }
+      :expect_token(kind, follow) => @want(kind.name, [kind], resume + follow)
+      :expect_start(starts, follow) => @want("start", starts, resume + follow)
       :report => @complain("wrong")
       :node(resume_at, inside) => @node([], resume_at, inside, resume)
       :node_after(first, resume_at, rest) => @node(first, resume_at, rest, resume)
@@ -183,7 +184,7 @@ test "any grammar gives the model's tree and errors" (input: List<Kind>, rules: 
 
 test "any list inside a construct gives the model's tree and errors" (
   input: [Kind; 12],
-  resume_at: Kind?,
+  resume_at: Kinds,
   shape: Shape,
   item: List<Rule>,
 ) {
