@@ -38,9 +38,12 @@ test errors {
 
 // Checks what has to hold of any parse, from the tree alone.
 fn expect_sound(tokens: [Token], parsed: Parsed<Kind, Syntax>) {
-  var seen = List<Size>(), faults = List<Span>()
+  var seen = List<Size>(), accepted = Set<Size>(), faults = List<Span>()
   parsed.root.walk((element, _) => match element {
-    :token(index) => seen.push(index)
+    :token(index) => {
+      seen.push(index)
+      accepted.add(index)
+    }
     :missing(_) => faults.push(element.span())
     :error(span) => {
       faults.push(span)
@@ -57,7 +60,14 @@ fn expect_sound(tokens: [Token], parsed: Parsed<Kind, Syntax>) {
   spans = parsed.diagnostics.map(diagnostic => diagnostic.span)
   for i in 1..spans.size { expect spans[i - 1].end < spans[i].start }
   expect faults.all(fault => spans.any(span => span.start <= fault.start and fault.end <= span.end))
-  expect spans.all(span => faults.any(fault => fault.start == span.start))
+  for diagnostic in parsed.diagnostics {
+    start = diagnostic.span.start
+    if diagnostic.problem is :too_deep(_) {
+      expect accepted.has(start)
+    } else {
+      expect faults.any(fault => fault.start == start)
+    }
+  }
 }
 
 fn tokens_of(kinds: [Kind]) -> List<Token> {
@@ -66,6 +76,15 @@ fn tokens_of(kinds: [Kind]) -> List<Token> {
 
 test "any tokens make a sound tree" (kinds: List<Kind>) {
   tokens = tokens_of(kinds)
+  expect_sound(tokens, parse(tokens))
+}
+
+// Each block opens a marker and a list, so 500 of them reach the default limit.
+test "the brace that goes past the depth limit is where the error starts" {
+  expect errors(`{`.repeat(500)) == [`500: expected '}'`]
+  expect errors(`{`.repeat(501)) == ["500: nested more than 1000 levels deep"]
+
+  tokens = lexer.tokenize(`{`.repeat(501))
   expect_sound(tokens, parse(tokens))
 }
 
