@@ -85,6 +85,20 @@ test "advancing past the end is a bug in the grammar" {
   expect panics((edit parser) => for _ in 0..5 { parser.advance() })
 }
 
+test "a parse can't finish while a marker is open" {
+  sim.allow_panics(1)
+  ending = tasks.isolated(() => {
+    tokens = letters("a")
+    var parser = LetterParser.new(tokens)
+    Marker { .. } = take parser.open()
+    parser.finish("root").diagnostics.size
+  }) catch _ {
+    -1
+  }
+
+  expect ending == -1
+}
+
 test "a checkpoint from outside the innermost node is refused" {
   expect panics((edit parser) => {
     start = parser.checkpoint()
@@ -130,6 +144,16 @@ test "parsing goes on once it's back within the depth limit" {
   expect parsed("--1-1", negations, depth_limit: 2)
     == "(root (minus - (minus - <missing a value>)) 1 (minus - 1))"
       + " | 1..2 nested more than 2 levels deep"
+}
+
+test "past the depth limit, looking ahead finds nothing until the marker ends" {
+  tokens = letters("abc")
+  var parser = LetterParser.new(tokens, depth_limit: 0)
+  marker = parser.open()
+  expect parser.peek(1) == 'b' and parser.eat('a')
+  expect parser.is_at_end() and parser.peek() is none and parser.peek(1) is none
+  parser.abandon(marker)
+  expect parser.peek() == 'b' and parser.peek(1) == 'c'
 }
 
 test "very deep input doesn't overflow the stack" {

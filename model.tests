@@ -1,5 +1,6 @@
-// Runs generated grammars on generated input, in the real parser and in a plain model of it.
-import ./descent { ListShape }
+// Runs generated grammars on generated input, in the real parser and in a plain model of it. Both
+// keep a log of what each call answered, and of what the grammar could see after it.
+import ./descent { ListShape, Marker, default_depth_limit }
 import ./helpers { LetterParser, parsed }
 
 // With few kinds, the input and the grammar often name the same one.
@@ -17,14 +18,22 @@ data Shape {
   allows_trailing_separator: Bool,
 }
 
+// What's parsed between a marker's opening and its end.
+data Construct { resume_at: Kinds, inside: List<Rule>, is_abandoned: Bool }
+
+// `chain` takes a checkpoint, runs its rules, and then opens each construct at that checkpoint.
+// `advance_two` looks ahead only once, so it can accept a token after going past the depth limit.
 type Rule =
   | eat(Kind)
+  | advance_two
   | expect_token(Kind, Kinds)
   | expect_start(List<Kind>, Kinds)
   | report
-  | node(Kinds, List<Rule>)
-  | node_after(List<Rule>, Kinds, List<Rule>)
+  | node(Construct)
+  | chain(List<Rule>, List<Construct>)
   | list(Shape, List<Rule>)
+
+type Log = List<Text>
 
 fn letter(kind: Kind) -> Char { kind.name.char_list()[0] }
 
@@ -32,26 +41,45 @@ fn just(kind: Kind?) -> List<Kind> {
   if kind is some(it) { [it] } else { [] }
 }
 
-fn run(edit parser: LetterParser, rules: [Rule]) {
+fn view(parser: LetterParser) -> Text {
+  ahead = [0, 1, 2].map(distance => "{parser.peek(distance) else '$'}").join("")
+  tests = [parser.is_at_end(), parser.is_at('a'), parser.is_at_any(['b', 'c'])]
+  "{parser.position()} {ahead} {tests}"
+}
+
+fn run_inside(edit parser: LetterParser, take marker: Marker, construct: Construct, edit log: Log) {
+  run(edit parser, construct.inside, edit log)
+  if construct.is_abandoned { parser.abandon(marker) } else { parser.close(marker, "node") }
+}
+
+fn run(edit parser: LetterParser, rules: [Rule], edit log: Log) {
   for rule in rules {
     match rule {
-      :eat(kind) => _ = parser.eat(letter(kind))
-      :expect_token(kind, follow) => parser.expect_token(letter(kind), follow.map(letter))
+      :eat(kind) => log.push("{parser.eat(letter(kind))}")
+      :advance_two => if parser.peek(1) is not none {
+        parser.advance()
+        parser.advance()
+      }
+      :expect_token(kind, follow) => {
+        log.push("{parser.expect_token(letter(kind), follow.map(letter))}")
+      }
       :expect_start(starts, follow) => {
-        if parser.expect_start(starts.map(letter), "start", follow.map(letter)) { parser.advance() }
+        is_found = parser.expect_start(starts.map(letter), "start", follow.map(letter))
+        if is_found { parser.advance() }
+        log.push("{is_found}")
       }
       :report => parser.report("wrong")
-      :node(resume_at, inside) => {
-        marker = parser.open(resume_at.map(letter))
-        run(edit parser, inside)
-        parser.close(marker, "node")
+      :node(construct) => {
+        marker = parser.open(construct.resume_at.map(letter))
+        run_inside(edit parser, marker, construct, edit log)
       }
-      :node_after(first, resume_at, rest) => {
+      :chain(first, constructs) => {
         start = parser.checkpoint()
-        run(edit parser, first)
-        marker = parser.open_at(start, resume_at.map(letter))
-        run(edit parser, rest)
-        parser.close(marker, "node")
+        run(edit parser, first, edit log)
+        for construct in constructs {
+          marker = parser.open_at(start, construct.resume_at.map(letter))
+          run_inside(edit parser, marker, construct, edit log)
+        }
       }
       :list(shape, item) => {
         list_shape = ListShape {
@@ -64,27 +92,58 @@ fn run(edit parser: LetterParser, rules: [Rule]) {
           allows_trailing_separator: shape.allows_trailing_separator,
         }
 
-        parser.list(list_shape, (edit inner) => run(edit inner, item))
+        parser.list(list_shape, (edit inner) => run(edit inner, item, edit log))
       }
     }
+
+    log.push(view(parser))
   }
 }
 
 // The model writes the outline as it goes, and passes the resuming points down as an argument.
+// `levels_left` is negative beyond the depth limit.
 type Model {
   input: List<Kind>,
+  depth_limit: Size,
+  levels_left: Int,
   at: Size = 0,
   outline: Text = "",
   errors: List<(Size, Size, Text)> = [],
+  log: Log = [],
   is_suppressing: Bool = false,
+  is_cut_off: Bool = false,
 }
 
-fn Model.sees(self, kinds: [Kind]) -> Bool { @at < @input.size and kinds.has(@input[@at]) }
+// The grammar sees no more input once it's cut off, though recovery still does.
+fn Model.visible(self) -> [Kind] {
+  if @is_cut_off { [] } else { @input[@at..] }
+}
+
+fn Model.sees(self, kinds: [Kind]) -> Bool { @visible().first() is some(next) and kinds.has(next) }
+
+fn Model.view(self) -> Text {
+  ahead = (@visible().map(kind => kind.name).join("") + "$$$")[..3]
+  "{@at} {ahead} {[@visible().is_empty(), @sees([:a]), @sees([:b, :c])]}"
+}
 
 fn Model.accept(edit self) {
   @outline.add(" {@input[@at].name}")
+  if @levels_left < 0 {
+    @complain("nested more than {@depth_limit} levels deep")
+    @errors[@errors.size - 1].1 = @at + 1
+    @is_cut_off = true
+  } else {
+    @is_suppressing = false
+  }
+
   @at += 1
-  @is_suppressing = false
+}
+
+fn Model.enter(edit self) { @levels_left -= 1 }
+
+fn Model.leave(edit self) {
+  @levels_left += 1
+  if @levels_left == 0 { @is_cut_off = false }
 }
 
 fn Model.complain(edit self, message: Str) {
@@ -99,13 +158,13 @@ fn Model.miss(edit self, what: Str) {
 
 // Skips tokens until one of `stops`. The first one is skipped unless it's one of `first_stops`.
 fn Model.skip(edit self, what: Str, first_stops: [Kind], stops: [Kind]) {
-  if @at == @input.size or @sees(first_stops) { return }
+  if @at == @input.size or first_stops.has(@input[@at]) { return }
   @complain("expected {what}")
   @outline.add(" <error")
   loop {
     @outline.add(" {@input[@at].name}")
     @at += 1
-    if @at == @input.size or @sees(stops) { break }
+    if @at == @input.size or stops.has(@input[@at]) { break }
   }
 
   @outline.add(">")
@@ -114,20 +173,26 @@ fn Model.skip(edit self, what: Str, first_stops: [Kind], stops: [Kind]) {
 
 fn Model.want(edit self, what: Str, kinds: [Kind], resume: [Kind]) {
   @skip(what, kinds + resume, kinds + resume)
+  @log.push("{@sees(kinds)}")
   if @sees(kinds) { @accept() } else { @miss(what) }
 }
 
-fn Model.node(edit self, first: [Rule], resume_at: [Kind], rest: [Rule], resume: [Kind]) {
-  @outline.add(" (node")
+fn Model.chain(edit self, first: [Rule], constructs: [Construct], resume: [Kind]) {
+  @outline.add(" (node".repeat(constructs.count(construct => not construct.is_abandoned)))
   @run(first, resume)
-  @run(rest, resume + resume_at)
-  @outline.add(")")
+  for construct in constructs {
+    @enter()
+    @run(construct.inside, resume + construct.resume_at)
+    @leave()
+    if not construct.is_abandoned { @outline.add(")") }
+  }
 }
 
 fn Model.list(edit self, shape: Shape, item: [Rule], outer: [Kind]) {
   resume = outer + shape.until + just(shape.separator) + shape.resume_at
   starts = shape.starts
   var needs_item = not shape.allows_empty, is_after_item = false, tried_at = Set<Size>()
+  @enter()
   loop {
     due = if is_after_item { shape.separator } else { none }
     if tried_at.has(@at) {
@@ -152,30 +217,43 @@ fn Model.list(edit self, shape: Shape, item: [Rule], outer: [Kind]) {
   }
 
   if needs_item { @miss("item") }
+  @leave()
 }
 
 fn Model.run(edit self, rules: [Rule], resume: [Kind]) {
   for rule in rules {
     match rule {
-      :eat(kind) => if @sees([kind]) { @accept() }
+      :eat(kind) => {
+        @log.push("{@sees([kind])}")
+        if @sees([kind]) { @accept() }
+      }
+      :advance_two => if @visible().size >= 2 {
+        @accept()
+        @accept()
+      }
       :expect_token(kind, follow) => @want(kind.name, [kind], resume + follow)
       :expect_start(starts, follow) => @want("start", starts, resume + follow)
       :report => @complain("wrong")
-      :node(resume_at, inside) => @node([], resume_at, inside, resume)
-      :node_after(first, resume_at, rest) => @node(first, resume_at, rest, resume)
+      :node(construct) => @chain([], [construct], resume)
+      :chain(first, constructs) => @chain(first, constructs, resume)
       :list(shape, item) => @list(shape, item, resume)
     }
+
+    @log.push(@view())
   }
 }
 
-fn expect_agreement(input: [Kind], rules: [Rule]) {
-  var model = Model { input }
+fn expect_agreement(input: [Kind], rules: [Rule], depth_limit: Size = default_depth_limit) {
+  var model = Model { input, depth_limit, levels_left: depth_limit }
   model.run(rules, [])
   model.skip("the end of the input", [], [])
   errors = model.errors.map(((start, end, message)) => " | {start}..{end} {message}").join("")
 
   source = input.map(kind => kind.name).join("")
-  expect parsed(source, (edit parser) => run(edit parser, rules)) == "(root{model.outline}){errors}"
+  var log = Log()
+  outline = parsed(source, (edit parser) => run(edit parser, rules, edit log), depth_limit)
+  expect outline == "(root{model.outline}){errors}"
+  expect log == model.log
 }
 
 test "any grammar gives the model's tree and errors" (input: List<Kind>, rules: List<Rule>) {
@@ -188,5 +266,22 @@ test "any list inside a construct gives the model's tree and errors" (
   shape: Shape,
   item: List<Rule>,
 ) {
-  expect_agreement(input, [:node(resume_at, [:list(shape, item)])])
+  construct = Construct { resume_at, inside: [:list(shape, item)], is_abandoned: false }
+  expect_agreement(input, [:node(construct)])
+}
+
+// Generated grammars nest only a few levels deep, so the limit has to be low for them to meet it.
+test "any grammar gives the model's tree and errors at a low depth limit" (
+  input: [Kind; 24],
+  rules: List<Rule>,
+) {
+  for depth_limit in 0..4 { expect_agreement(input, rules, depth_limit) }
+}
+
+test "any list gives the model's tree and errors at a low depth limit" (
+  input: [Kind; 12],
+  shape: Shape,
+  item: List<Rule>,
+) {
+  for depth_limit in 0..3 { expect_agreement(input, [:list(shape, item)], depth_limit) }
 }
