@@ -44,6 +44,11 @@ pub unique type Parser<T: Token, N: Owned> {
   claim every fault in tree.faults(@builder.pending) {
     diagnostics.covers(@reporter.diagnostics, fault)
   }
+
+  // Input is only hidden from the grammar beyond the depth limit, and after a diagnostic.
+  claim if @is_too_deep {
+    not @is_within_depth_limit() and @reporter.reach() == @builder.position
+  }
   claim every pub method except [list] {
     identical(@tokens, old @tokens) and @position() >= (old self).position()
   }
@@ -69,6 +74,10 @@ pub data Parsed<K: Owned, N: Owned> { root: Node<K, N>, diagnostics: List<Diagno
 // markers and lists than that are open, it's reported as too deep, and the input then seems to have
 // ended until the grammar is back within the limit.
 pub fn Parser.new(tokens: [T], depth_limit: Size = default_depth_limit) -> Parser<T, N> {
+  claim identical(result.tokens, tokens) and result.position() == 0
+  claim result.declarations().size == 0 and result.depth_limit == depth_limit
+  claim result.has_no_errors()
+
   Parser {
     tokens,
     builder: Builder.new(),
@@ -83,20 +92,36 @@ pub fn Parser.position(self) -> Size { @builder.position }
 
 // Returns the kind of the next token, or of one that's further ahead. Returns none past the end.
 pub fn Parser.peek(self, ahead: Size = 0) -> T.Kind? {
+  claim (result is not none) == (ahead < @visible().size)
+  claim if result is some(kind) { kind == @visible()[ahead].kind() }
+
   if @is_too_deep { return none }
   (try @tokens.get(@position() + ahead)).kind()
 }
 
-pub fn Parser.is_at(self, kind: T.Kind) -> Bool { @peek() is some(next) and next == kind }
+pub fn Parser.is_at(self, kind: T.Kind) -> Bool {
+  claim result == (@visible().size > 0 and @visible()[0].kind() == kind)
 
-pub fn Parser.is_at_any(self, kinds: [T.Kind]) -> Bool { @peek() is some(next) and kinds.has(next) }
+  @peek() is some(next) and next == kind
+}
 
-pub fn Parser.is_at_end(self) -> Bool { @peek() is none }
+pub fn Parser.is_at_any(self, kinds: [T.Kind]) -> Bool {
+  claim result == (@visible().size > 0 and kinds.has(@visible()[0].kind()))
+
+  @peek() is some(next) and kinds.has(next)
+}
+
+pub fn Parser.is_at_end(self) -> Bool {
+  claim result == (@visible().size == 0)
+
+  @peek() is none
+}
 
 // Accepts the next token, whatever it is. Look first: there has to be one.
 pub fn Parser.advance(edit self) {
   require @position() < @tokens.size
   claim @position() == (old self).position() + 1
+  claim if @is_within_depth_limit() { @has_same_errors(old self) } else { @visible().size == 0 }
 
   if @nesting.depth() > @depth_limit {
     span = Span { start: @position(), end: @position() + 1 }
@@ -109,6 +134,10 @@ pub fn Parser.advance(edit self) {
 
 // Accepts the next token if it's of this kind, and says whether it was.
 pub fn Parser.eat(edit self, kind: T.Kind) -> Bool {
+  claim result == (old self).is_at(kind)
+  claim if result { @position() == (old self).position() + 1 } else { identical(self, old self) }
+  claim if @is_within_depth_limit() { @has_same_errors(old self) }
+
   if not @is_at(kind) { return false }
   @advance()
   true
@@ -118,6 +147,7 @@ pub fn Parser.eat(edit self, kind: T.Kind) -> Bool {
 // token of a kind in `resume_at`, however deep inside this construct it happens.
 pub fn Parser.open(edit self, resume_at: [T.Kind] = []) -> Marker {
   claim @declarations() == (old self).declarations() + [resume_at]
+  claim @position() == (old self).position() and @has_same_errors(old self)
 
   @open_at(@checkpoint(), resume_at)
 }
@@ -132,6 +162,7 @@ pub fn Parser.checkpoint(self) -> Checkpoint {
 // markers are open as when it was taken, and no node has since been closed across it.
 pub fn Parser.open_at(edit self, checkpoint: Checkpoint, resume_at: [T.Kind] = []) -> Marker {
   claim @declarations() == (old self).declarations() + [resume_at]
+  claim @position() == (old self).position() and @has_same_errors(old self)
 
   if not @is_among_children(checkpoint) { panic("the checkpoint isn't in the innermost node") }
   @nesting.enter(checkpoint.child, resume_at)
@@ -146,6 +177,7 @@ fn Parser.is_among_children(self, checkpoint: Checkpoint) -> Bool {
 // Ends the innermost node, which holds all that was parsed since it was opened.
 pub fn Parser.close(edit self, take marker: Marker, take kind: N) {
   claim @declarations() == all_but_last((old self).declarations())
+  claim @position() == (old self).position() and @has_same_errors(old self)
 
   first_child = @end_construct(marker)
   @builder.wrap(first_child, kind)
@@ -154,6 +186,7 @@ pub fn Parser.close(edit self, take marker: Marker, take kind: N) {
 // Drops the innermost marker without making a node. What was parsed goes to the enclosing node.
 pub fn Parser.abandon(edit self, take marker: Marker) {
   claim @declarations() == all_but_last((old self).declarations())
+  claim @position() == (old self).position() and @has_same_errors(old self)
 
   _ = @end_construct(marker)
 }
@@ -177,6 +210,11 @@ pub fn Parser.finish(take self, take kind: N) -> Parsed<T.Kind, N> {
     diagnostics.covers(result.diagnostics, fault)
   }
 
+  // If the grammar took all of the input with no error, finishing doesn't add one.
+  claim if (old self).has_no_errors() and (old self).position() == old @tokens.size {
+    result.diagnostics.size == 0 and tree.faults(result.root.children).size == 0
+  }
+
   var parser = take self
   parser.skip_to(parser.tokens.size, :end_of_input)
   Parser { builder, reporter, .. } = take parser
@@ -194,7 +232,16 @@ pub spec fn Parser.is_declared_at(self, index: Int) -> Bool {
 // The indexes of the tokens that recovery has put in error nodes so far.
 pub spec fn Parser.skipped(self) -> [Int] { tree.skipped(@builder.pending) }
 
-pub spec fn Parser.is_within_depth_limit(self) -> Bool { @nesting.depth() <= @depth_limit }
+pub spec fn Parser.is_within_depth_limit(self) -> Bool { @declarations().size <= @depth_limit }
+
+// The tokens that the grammar can see: all that are left, unless it has gone past the depth limit.
+pub spec fn Parser.visible(self) -> [T] {
+  if @is_too_deep { [] } else { @tokens[@position()..] }
+}
+
+pub spec fn Parser.has_no_errors(self) -> Bool {
+  @reporter.diagnostics.size == 0 and tree.faults(@builder.pending).size == 0
+}
 
 pub spec fn Parser.has_same_errors(self, other: Parser<T, N>) -> Bool {
   identical(@reporter, other.reporter)
