@@ -232,6 +232,20 @@ pub spec fn Parser.is_declared_at(self, index: Int) -> Bool {
 // The indexes of the tokens that recovery has put in error nodes so far.
 pub spec fn Parser.skipped(self) -> [Int] { tree.skipped(@builder.pending) }
 
+// No token of these kinds has been put in an error node since `before`.
+pub spec fn Parser.has_not_skipped(self, kinds: [T.Kind], before: Parser<T, N>) -> Bool {
+  every index in @skipped() {
+    before.skipped().has(index)
+      or (0 <= index < @tokens.size and not kinds.has(@tokens[index].kind()))
+  }
+}
+
+pub spec fn Parser.has_diagnostic_at(self, position: Int) -> Bool {
+  any diagnostic in @reporter.diagnostics {
+    diagnostic.span.start <= position <= diagnostic.span.end
+  }
+}
+
 pub spec fn Parser.is_within_depth_limit(self) -> Bool { @declarations().size <= @depth_limit }
 
 // The tokens that the grammar can see: all that are left, unless it has gone past the depth limit.

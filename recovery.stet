@@ -15,6 +15,16 @@ pub fn Parser.expect_token(edit self, kind: T.Kind, followed_by: [T.Kind] = []) 
     result and @position() == (old self).position() + 1 and @has_same_errors(old self)
   }
 
+  // It only returns true if it has just accepted that token, and a mismatch is never silent.
+  claim if result {
+    @position() > (old self).position() and @tokens[@position() - 1].kind() == kind
+  }
+
+  claim if not (old self).is_at(kind) { @has_diagnostic_at((old self).position()) }
+
+  // It skips only as far as it has to.
+  claim @has_not_skipped([kind], old self) and @has_not_skipped(followed_by, old self)
+
   if not @is_at(kind) and not @recover([kind], :token(kind), followed_by) { return false }
   @advance()
   true
@@ -32,12 +42,16 @@ pub fn Parser.expect_start(
   claim never panics
   claim result == @is_at_any(starts)
   claim if (old self).is_at_any(starts) { result and identical(self, old self) }
+  claim if not (old self).is_at_any(starts) { @has_diagnostic_at((old self).position()) }
+  claim @has_not_skipped(starts, old self) and @has_not_skipped(followed_by, old self)
 
   @is_at_any(starts) or @recover(starts, :construct(description), followed_by)
 }
 
 // Reports an error of your own just before the next token, unless it would be a follow-on error.
 pub fn Parser.report(edit self, message: Str) {
+  claim @position() == (old self).position() and @has_diagnostic_at(@position())
+
   @reporter.report(Span { start: @position(), end: @position() }, :custom(message))
 }
 
@@ -47,6 +61,8 @@ fn Parser.recover(
   take expected: Expected<T.Kind>,
   followed_by: [T.Kind],
 ) -> Bool {
+  claim @has_not_skipped(wanted, old self) and @has_not_skipped(followed_by, old self)
+
   @skip_to(@next_stop(@position(), wanted, followed_by), expected)
   if @is_at_any(wanted) { return true }
   @record_missing(expected)
@@ -58,6 +74,10 @@ fn Parser.next_stop(self, from: Size, wanted: [T.Kind], followed_by: [T.Kind]) -
   proved require from <= @tokens.size
   claim from <= result <= @tokens.size
   claim every index in from..result { not @is_declared_at(index) }
+  claim every index in from..result {
+    not wanted.has(@tokens[index].kind()) and not followed_by.has(@tokens[index].kind())
+  }
+
   claim result == @tokens.size
     or @is_declared_at(result)
     or (wanted + followed_by).has(@tokens[result].kind())
