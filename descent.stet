@@ -49,14 +49,12 @@ pub unique type Parser<T: Token, N: Owned> {
   claim if @is_too_deep {
     not @is_within_depth_limit() and @reporter.reach() == @builder.position
   }
-  claim every pub method except [list] {
+  claim every pub method {
     identical(@tokens, old @tokens) and @position() >= (old self).position()
   }
 
   // No call puts a token in an error node if a construct that was open had declared its kind.
-  // `list` is left out, here and above, since it runs the caller's code. Its own moves are all made
-  // by `seek_item`.
-  claim every method except [list] {
+  claim every method {
     every index in @skipped() {
       (old self).skipped().has(index) or not (old self).is_declared_at(index)
     }
@@ -231,6 +229,18 @@ pub spec fn Parser.is_declared_at(self, index: Int) -> Bool {
 
 // The indexes of the tokens that recovery has put in error nodes so far.
 pub spec fn Parser.skipped(self) -> [Int] { tree.skipped(@builder.pending) }
+
+// What a parsing function has to keep to, compared with the parser that it was given: it ends the
+// markers that it opens, doesn't go back, and skips nothing that was declared outside it.
+pub spec fn Parser.continues(self, before: Parser<T, N>) -> Bool {
+  identical(@tokens, before.tokens)
+    and @depth_limit == before.depth_limit
+    and @position() >= before.position()
+    and @declarations() == before.declarations()
+    and every index in @skipped() {
+      before.skipped().has(index) or not before.is_declared_at(index)
+    }
+}
 
 // No token of these kinds has been put in an error node since `before`.
 pub spec fn Parser.has_not_skipped(self, kinds: [T.Kind], before: Parser<T, N>) -> Bool {

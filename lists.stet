@@ -31,11 +31,25 @@ type ListProgress { previous: ListPart = :nothing, next_item_from: Size = 0 }
 //
 // `parse_item` is never called twice at one position, so the list ends even if it consumes nothing.
 pub fn Parser.list(edit self, shape: ListShape<T.Kind>, parse_item: fn(edit Parser<T, N>)) {
-  // A claim here would have to be proved again for each caller's item function, so the claims are
-  // on `seek_item` and in proved.stet.
+  // These are proved for each item function that's passed, and hold if that `continues` too.
+  claim @continues(old self)
+
+  // Neither the list nor its items skip the list's own resuming points.
+  claim @has_not_skipped(shape.until, old self) and @has_not_skipped(shape.resume_at, old self)
+  claim if shape.separator is some(separator) { @has_not_skipped([separator], old self) }
+
+  // It stops only at the end or at a resuming point, unless it has reported going too deep.
+  claim @position() == @tokens.size
+    or @is_declared_at(@position())
+    or shape.declares(@tokens[@position()].kind())
+    or (@declarations().size >= @depth_limit and @has_diagnostic_at(@position()))
+
   marker = @open(resume_at: shape.resuming_points())
+  spec opened = self
   var progress = ListProgress {}
   loop {
+    invariant @continues(opened)
+    invariant progress.next_item_from <= @position() + 1
     decreases Size.max_items() - progress.next_item_from
 
     if not @seek_item(shape, edit progress) { break }
@@ -55,9 +69,20 @@ fn ListShape.resuming_points<K: Equal + Copy + Owned>(self) -> List<K> {
 
 // Moves to the start of the next item, or returns false if the list has ended.
 fn Parser.seek_item(edit self, shape: ListShape<T.Kind>, edit progress: ListProgress) -> Bool {
+  proved require every kind: T.Kind {
+    if shape.declares(kind) { @declarations().any(kinds => kinds.has(kind)) }
+  }
+
   claim terminates
   claim never panics
-  claim identical(@tokens, old @tokens) and @declarations() == (old self).declarations()
+  claim @continues(old self)
+
+  // A token that ends the list is never passed, and never begins an item.
+  claim every index in (old self).position()..@position() {
+    not shape.until.has(@tokens[index].kind())
+  }
+
+  claim if result { not @is_at_any(shape.until) }
 
   // Each item begins after the last one did.
   claim if result {
@@ -71,10 +96,9 @@ fn Parser.seek_item(edit self, shape: ListShape<T.Kind>, edit progress: ListProg
   }
 
   loop {
-    invariant identical(@tokens, old @tokens) and @declarations() == (old self).declarations()
-    invariant @position() >= (old self).position()
-    invariant every index in @skipped() {
-      (old self).skipped().has(index) or not (old self).is_declared_at(index)
+    invariant @continues(old self)
+    invariant every index in (old self).position()..@position() {
+      not shape.until.has(@tokens[index].kind())
     }
 
     decreases @tokens.size - @builder.position
@@ -106,6 +130,7 @@ fn Parser.seek_item(edit self, shape: ListShape<T.Kind>, edit progress: ListProg
 fn Parser.skip_to_list_part(edit self, shape: ListShape<T.Kind>, progress: ListProgress) {
   claim identical(@tokens, old @tokens) and identical(@nesting, old @nesting)
   claim @position() >= (old self).position()
+  claim every index in (old self).position()..@position() { not @is_declared_at(index) }
   claim if progress.next_item_from <= (old self).position() + 1 {
     @position() == @tokens.size
       or @is_declared_at(@position())

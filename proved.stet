@@ -20,18 +20,10 @@ pub type Call =
 
 // However a grammar nests its constructs, it never skips a token that was declared outside it.
 fn run(edit parser: Parser<AnyToken, Int>, calls: [Call]) {
-  claim identical(parser.tokens, old parser.tokens)
-  claim parser.position() >= (old parser).position()
-  claim parser.declarations() == (old parser).declarations()
-  claim every index in parser.skipped() {
-    (old parser).skipped().has(index) or not (old parser).is_declared_at(index)
-  }
+  claim parser.continues(old parser)
 
   for call in calls {
-    invariant parser.declarations() == (old parser).declarations()
-    invariant every index in parser.skipped() {
-      (old parser).skipped().has(index) or not (old parser).is_declared_at(index)
-    }
+    invariant parser.continues(old parser)
 
     match call {
       :eat(kind) => _ = parser.eat(kind)

@@ -6,6 +6,9 @@
 //   expression = operand (("+" | "-" | "*") operand)*
 //   operand    = "-" operand | (identifier | number | "(" expression ")") arguments*
 //   arguments  = "(" [expression ("," expression)*] ")"
+//
+// Each function claims that it `continues`, which proves `Parser.list`'s claims for this grammar.
+// A grammar of your own works without such claims.
 
 import descent { ListShape, Parsed }
 import ./lexer { Kind, Token }
@@ -53,6 +56,8 @@ pub fn parse(tokens: [Token]) -> Parsed<Kind, Syntax> {
 
 // allow(may-not-terminate): each level accepts a token and opens a marker, which the kit limits.
 fn statement(edit parser: Parser) {
+  claim parser.continues(old parser)
+
   match parser.peek() {
     some(:let_keyword) => let_statement(edit parser)
     some(:if_keyword) => if_statement(edit parser)
@@ -62,6 +67,8 @@ fn statement(edit parser: Parser) {
 }
 
 fn let_statement(edit parser: Parser) {
+  claim parser.continues(old parser)
+
   marker = parser.open(resume_at: [:semicolon])
   parser.advance()
   parser.expect_token(:identifier, followed_by: [:equals])
@@ -72,6 +79,8 @@ fn let_statement(edit parser: Parser) {
 }
 
 fn expression_statement(edit parser: Parser) {
+  claim parser.continues(old parser)
+
   marker = parser.open(resume_at: [:semicolon])
   expression(edit parser)
   parser.expect_token(:semicolon, followed_by: statement_starts)
@@ -79,7 +88,10 @@ fn expression_statement(edit parser: Parser) {
 }
 
 fn if_statement(edit parser: Parser) {
+  claim parser.continues(old parser)
+
   marker = parser.open()
+  spec opened = parser
   parser.advance()
 
   // This marker makes no node. It declares resuming points for just a part of the statement.
@@ -87,15 +99,19 @@ fn if_statement(edit parser: Parser) {
   expression(edit parser)
   block(edit parser)
   parser.abandon(before_else)
+  prove parser.continues(opened)
 
   if parser.eat(:else_keyword) {
     if parser.is_at(:if_keyword) { if_statement(edit parser) } else { block(edit parser) }
   }
 
+  prove parser.continues(opened)
   parser.close(marker, :if_statement)
 }
 
 fn block(edit parser: Parser) {
+  claim parser.continues(old parser)
+
   marker = parser.open(resume_at: [:close_brace])
   if parser.expect_token(:open_brace) {
     parser.list(block_statements, statement)
@@ -114,6 +130,8 @@ table precedence(kind: Kind) -> Int? {
 // Parses operands, and the operators between them whose precedence is above `floor`.
 // allow(may-not-terminate): each level accepts a token and opens a marker, which the kit limits.
 fn expression(edit parser: Parser, floor: Int = 0) {
+  claim parser.continues(old parser)
+
   start = parser.checkpoint()
   operand(edit parser)
   while parser.peek() is some(kind) and precedence(kind) is some(level) and level > floor {
@@ -125,6 +143,8 @@ fn expression(edit parser: Parser, floor: Int = 0) {
 }
 
 fn operand(edit parser: Parser) {
+  claim parser.continues(old parser)
+
   if not parser.expect_start(expression_starts, "an expression") { return }
   start = parser.checkpoint()
   match parser.peek() {
@@ -141,6 +161,8 @@ fn operand(edit parser: Parser) {
 }
 
 fn negation(edit parser: Parser) {
+  claim parser.continues(old parser)
+
   marker = parser.open()
   parser.advance()
   operand(edit parser)
@@ -148,6 +170,8 @@ fn negation(edit parser: Parser) {
 }
 
 fn group(edit parser: Parser) {
+  claim parser.continues(old parser)
+
   marker = parser.open(resume_at: [:close_paren])
   parser.advance()
   expression(edit parser)
@@ -156,6 +180,8 @@ fn group(edit parser: Parser) {
 }
 
 fn arguments(edit parser: Parser) {
+  claim parser.continues(old parser)
+
   marker = parser.open(resume_at: [:close_paren])
   parser.advance()
   parser.list(argument_list, expression)
