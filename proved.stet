@@ -10,33 +10,64 @@ pub AnyToken is Token {
   fn kind(self) -> Int { @code }
 }
 
+// What's parsed between a marker's opening and its end.
+pub data Construct { resume_at: List<Int>, inside: List<Call>, is_abandoned: Bool }
+
+// `chain` takes a checkpoint, makes its calls, and then opens each construct at that checkpoint.
+// `choose` looks ahead, and makes the first list of calls if it sees that kind.
 pub type Call =
   | eat(Int)
   | expect_token(Int, List<Int>)
   | expect_start(List<Int>, List<Int>)
   | report
   | advance
-  | node(List<Int>, List<Call>)
+  | choose(Size, Int, List<Call>, List<Call>)
+  | node(Construct)
+  | chain(List<Call>, List<Construct>)
+  | list(ListShape<Int>, List<Call>)
 
-// However a grammar nests its constructs, it never skips a token that was declared outside it.
-fn run(edit parser: Parser<AnyToken, Int>, calls: [Call]) {
+// However a grammar nests its constructs and lists, it ends, and it never skips a token that was
+// declared outside it.
+pub fn run(edit parser: Parser<AnyToken, Int>, calls: [Call]) {
+  claim terminates
   claim parser.continues(old parser)
 
   for call in calls {
     invariant parser.continues(old parser)
 
-    match call {
-      :eat(kind) => _ = parser.eat(kind)
-      :expect_token(kind, followed_by) => _ = parser.expect_token(kind, followed_by)
-      :expect_start(starts, followed_by) => _ = parser.expect_start(starts, "it", followed_by)
-      :report => parser.report("wrong")
-      :advance => if not parser.is_at_end() { parser.advance() }
-      :node(resume_at, inner_calls) => {
-        marker = parser.open(resume_at)
-        run(edit parser, inner_calls)
-        parser.close(marker, 0)
+    run_call(edit parser, call)
+  }
+}
+
+fn run_call(edit parser: Parser<AnyToken, Int>, call: Call) {
+  claim parser.continues(old parser)
+
+  match call {
+    :eat(kind) => _ = parser.eat(kind)
+    :expect_token(kind, followed_by) => _ = parser.expect_token(kind, followed_by)
+    :expect_start(starts, followed_by) => _ = parser.expect_start(starts, "it", followed_by)
+    :report => parser.report("wrong")
+    :advance => if not parser.is_at_end() { parser.advance() }
+    :choose(ahead, kind, yes, no) => {
+      if parser.peek(ahead) == kind { run(edit parser, yes) } else { run(edit parser, no) }
+    }
+    :node(construct) => {
+      marker = parser.open(construct.resume_at)
+      run(edit parser, construct.inside)
+      if construct.is_abandoned { parser.abandon(marker) } else { parser.close(marker, 0) }
+    }
+    :chain(first, constructs) => {
+      start = parser.checkpoint()
+      run(edit parser, first)
+      for construct in constructs {
+        invariant parser.continues(old parser)
+
+        marker = parser.open_at(start, construct.resume_at)
+        run(edit parser, construct.inside)
+        if construct.is_abandoned { parser.abandon(marker) } else { parser.close(marker, 0) }
       }
     }
+    :list(shape, item) => parser.list(shape, (edit inner) => run(edit inner, item))
   }
 }
 
