@@ -69,6 +69,17 @@ fn ListShape.resuming_points<K: Equal + Copy + Owned>(self) -> List<K> {
 
 // Moves to the start of the next item, or returns false if the list has ended.
 fn Parser.seek_item(edit self, shape: ListShape<T.Kind>, edit progress: ListProgress) -> Bool {
+  spec is_on_track = (old self).is_within_depth_limit()
+    and (old self).position() >= old progress.next_item_from
+    and old progress.previous != :separator
+  spec wanted = list_step(
+    shape,
+    old @tokens,
+    (old self).declarations(),
+    (old self).position(),
+    is_after_item: old progress.previous == :item,
+  )
+
   proved require every kind: T.Kind {
     if shape.declares(kind) { @declarations().any(kinds => kinds.has(kind)) }
   }
@@ -90,6 +101,15 @@ fn Parser.seek_item(edit self, shape: ListShape<T.Kind>, edit progress: ListProg
       and @is_at_any(shape.starts)
   }
 
+  // Where the input matches the shape, the list follows it and adds no error.
+  claim if is_on_track {
+    match wanted {
+      :item(start) => result and @position() == start and @has_same_errors(old self)
+      :end(end) => not result and @position() == end and @has_same_errors(old self)
+      :mismatch => true
+    }
+  }
+
   // The list doesn't give up early, as long as the item function didn't move the parser back.
   claim if not result and old progress.next_item_from <= (old self).position() + 1 {
     @is_at_end() or @is_at_any(shape.until) or @is_declared_at(@position())
@@ -99,6 +119,18 @@ fn Parser.seek_item(edit self, shape: ListShape<T.Kind>, edit progress: ListProg
     invariant @continues(old self)
     invariant every index in (old self).position()..@position() {
       not shape.until.has(@tokens[index].kind())
+    }
+
+    invariant if is_on_track and wanted is not :mismatch {
+      @has_same_errors(old self)
+        and progress.next_item_from == old progress.next_item_from
+        and if progress.previous == :separator {
+          old progress.previous == :item
+            and @position() == (old self).position() + 1
+            and shape.separates(@tokens[@position() - 1].kind())
+        } else {
+          progress.previous == old progress.previous and @position() == (old self).position()
+        }
     }
 
     decreases @tokens.size - @builder.position
@@ -131,6 +163,11 @@ fn Parser.skip_to_list_part(edit self, shape: ListShape<T.Kind>, progress: ListP
   claim identical(@tokens, old @tokens) and identical(@nesting, old @nesting)
   claim @position() >= (old self).position()
   claim every index in (old self).position()..@position() { not @is_declared_at(index) }
+  claim if @position() == (old self).position() { identical(self, old self) }
+  claim if (old self).is_at_any(shape.starts) and (old self).position() >= progress.next_item_from {
+    @position() == (old self).position()
+  }
+
   claim if progress.next_item_from <= (old self).position() + 1 {
     @position() == @tokens.size
       or @is_declared_at(@position())
@@ -176,4 +213,44 @@ fn ListShape.needs_item_after(self, previous: ListPart) -> Bool {
 // Whether this kind is a resuming point within the list.
 pub spec fn ListShape.declares<K: Equal + Owned>(self, kind: K) -> Bool {
   @until.has(kind) or @resume_at.has(kind) or (@separator is some(separator) and separator == kind)
+}
+
+// What correct input has next: an item that starts at some position, or the list's end.
+pub spec type ListStep = item(Int) | end(Int) | mismatch
+
+// Says what it means for input to match a list, from position `at` up to the next item or the end.
+// `declarations` are the resuming points there.
+pub spec fn list_step<T: Token>(
+  shape: ListShape<T.Kind>,
+  tokens: [T],
+  declarations: [[T.Kind]],
+  at: Int,
+  is_after_item: Bool,
+) -> ListStep {
+  has_separator = is_after_item and 0 <= at < tokens.size and shape.separates(tokens[at].kind())
+  next = if has_separator { at + 1 } else { at }
+  may_go_on = has_separator or not is_after_item or shape.separator is none
+  may_end = if has_separator {
+    shape.allows_trailing_separator
+  } else {
+    is_after_item or shape.allows_empty
+  }
+
+  ending: ListStep = if may_end { :end(next) } else { :mismatch }
+
+  kind = tokens.get(next)?.kind() else return ending
+  if shape.until.has(kind) { return ending }
+  if shape.starts.has(kind) {
+    return if may_go_on { :item(next) } else { :mismatch }
+  }
+
+  if declarations.any(kinds => kinds.has(kind)) and not shape.separates(kind) {
+    ending
+  } else {
+    :mismatch
+  }
+}
+
+pub spec fn ListShape.separates<K: Equal + Owned>(self, kind: K) -> Bool {
+  @separator is some(separator) and separator == kind and not @until.has(kind)
 }

@@ -84,3 +84,40 @@ test "items can be empty, if the separator is among their starts" {
   shape = ListShape { ..commas, starts: ['a', ','] }
   expect list_of(",a,,a", shape, only_a) == "(root (list , a , , a))"
 }
+
+fn sources_up_to(size: Size) -> List<Text> {
+  var sources: List<Text> = [""]
+  for _ in 0..size {
+    sources = [""] + sources.flat_map(rest => ["a", ",", "?", ")", ";"].map(first => first + rest))
+  }
+
+  sources
+}
+
+test "a short list has no error exactly if it's written correctly" {
+  shape = ListShape {
+    ..plain,
+    separator: each(some(','), none),
+    allows_empty: each(true, false),
+    allows_trailing_separator: each(true, false),
+  }
+
+  var correct = Set<Text>()
+  if shape.allows_empty { correct.add("") }
+  for count in 1..=5 {
+    items = List<Text>.filled(count, "a")
+    if shape.separator is none {
+      correct.add(items.join(""))
+    } else {
+      correct.add(items.join(","))
+      if shape.allows_trailing_separator { correct.add(items.join(",") + ",") }
+    }
+  }
+
+  for source in sources_up_to(5) {
+    body = source[..source.find_in(ascii_set(");")) else source.size]
+    outline = list_of(source, shape, item)
+    expect outline.contains("|") != correct.has(body)
+    expect outline.contains("<") != correct.has(body)
+  }
+}
