@@ -244,9 +244,8 @@ pub spec fn Parser.continues(self, before: Parser<T, N>) -> Bool {
 
 // No token of these kinds has been put in an error node since `before`.
 pub spec fn Parser.has_not_skipped(self, kinds: [T.Kind], before: Parser<T, N>) -> Bool {
-  every index in @skipped() {
-    before.skipped().has(index)
-      or (0 <= index < @tokens.size and not kinds.has(@tokens[index].kind()))
+  every index, token in @tokens {
+    if kinds.has(token.kind()) and @skipped().has(index) { before.skipped().has(index) }
   }
 }
 
@@ -256,7 +255,10 @@ pub spec fn Parser.has_diagnostic_at(self, position: Int) -> Bool {
   }
 }
 
-pub spec fn Parser.is_within_depth_limit(self) -> Bool { @declarations().size <= @depth_limit }
+// How many more markers and lists can be opened within the depth limit.
+pub spec fn Parser.levels_left(self) -> Int { @depth_limit - @declarations().size }
+
+pub spec fn Parser.is_within_depth_limit(self) -> Bool { @levels_left() >= 0 }
 
 // The tokens that the grammar can see: all that are left, unless it has gone past the depth limit.
 pub spec fn Parser.visible(self) -> [T] {

@@ -46,20 +46,30 @@ pub fn Parser.list(edit self, shape: ListShape<T.Kind>, parse_item: fn(edit Pars
 
   marker = @open(resume_at: shape.resuming_points())
   spec opened = self
-  var progress = ListProgress {}
-  loop {
-    invariant @continues(opened)
-    invariant progress.next_item_from <= @position() + 1
-    decreases Size.max_items() - progress.next_item_from
-
-    if not @seek_item(shape, edit progress) { break }
-    parse_item(edit self)
+  prove every index in 0..@tokens.size {
+    @is_declared_at(index)
+      == ((old self).is_declared_at(index) or shape.declares(@tokens[index].kind()))
   }
 
+  var progress = ListProgress {}
+  if @seek_item(shape, edit progress) {
+    // Each pass begins at an item, so an item function's own invariant can say where that is.
+    loop {
+      invariant @continues(opened)
+      invariant progress.previous == :item and progress.next_item_from == @position() + 1
+      decreases Size.max_items() - progress.next_item_from
+
+      parse_item(edit self)
+      if not @seek_item(shape, edit progress) { break }
+    }
+  }
+
+  prove @continues(opened)
   @abandon(marker)
 }
 
 fn ListShape.resuming_points<K: Equal + Copy + Owned>(self) -> List<K> {
+  claim result == @declared()
   claim every kind: K { result.has(kind) == @declares(kind) }
 
   var kinds = @until + @resume_at
@@ -99,6 +109,7 @@ fn Parser.seek_item(edit self, shape: ListShape<T.Kind>, edit progress: ListProg
   claim if result {
     old progress.next_item_from <= @position() < progress.next_item_from <= @tokens.size
       and @is_at_any(shape.starts)
+      and progress == ListProgress { previous: :item, next_item_from: @position() + 1 }
   }
 
   // Where the input matches the shape, the list follows it and adds no error.
@@ -208,6 +219,11 @@ fn ListShape.needs_item_after(self, previous: ListPart) -> Bool {
     :item => false
     :separator => not @allows_trailing_separator
   }
+}
+
+// What the list adds to the parser's declarations.
+pub spec fn ListShape.declared<K: Equal + Owned>(self) -> [K] {
+  @until + @resume_at + if @separator is some(separator) { [separator] } else { [] }
 }
 
 // Whether this kind is a resuming point within the list.

@@ -2,45 +2,66 @@
 //
 // A script of calls stands for a grammar here, so that a claim can be about many calls.
 
-import ./descent { ListShape, Parser, Token }
+part matching
 
-pub data AnyToken { code: Int }
+import ./tree
+import ./descent { ListShape, Parsed, Token, list_step }
+
+pub type Kind = u32
+
+pub data AnyToken { code: Kind }
 
 pub AnyToken is Token {
-  fn kind(self) -> Int { @code }
+  fn kind(self) -> Kind { @code }
 }
 
+pub type Parser = descent.Parser<AnyToken, Int>
+
 // What's parsed between a marker's opening and its end.
-pub data Construct { resume_at: List<Int>, inside: List<Call>, is_abandoned: Bool }
+pub data Construct { resume_at: List<Kind>, inside: List<Call>, is_abandoned: Bool }
 
 // `chain` takes a checkpoint, makes its calls, and then opens each construct at that checkpoint.
 // `choose` looks ahead, and makes the first list of calls if it sees that kind.
 pub type Call =
-  | eat(Int)
-  | expect_token(Int, List<Int>)
-  | expect_start(List<Int>, List<Int>)
+  | eat(Kind)
+  | expect_token(Kind, List<Kind>)
+  | expect_start(List<Kind>, List<Kind>)
   | report
   | advance
-  | choose(Size, Int, List<Call>, List<Call>)
+  | choose(Size, Kind, List<Call>, List<Call>)
   | node(Construct)
   | chain(List<Call>, List<Construct>)
-  | list(ListShape<Int>, List<Call>)
+  | list(ListShape<Kind>, List<Call>)
 
 // However a grammar nests its constructs and lists, it ends, and it never skips a token that was
-// declared outside it.
-pub fn run(edit parser: Parser<AnyToken, Int>, calls: [Call]) {
+// declared outside it. As far as the input matches, it follows the input and adds no error.
+pub fn run(edit parser: Parser, calls: [Call]) {
   claim terminates
   claim parser.continues(old parser)
+  claim reaches(
+    parser,
+    old parser,
+    after_calls(calls, scope_of(old parser), (old parser).position()),
+  )
 
-  for call in calls {
+  for done, call in calls {
     invariant parser.continues(old parser)
+    invariant reaches(
+      parser,
+      old parser,
+      after_calls(calls[..done], scope_of(old parser), (old parser).position()),
+    )
 
     run_call(edit parser, call)
   }
 }
 
-fn run_call(edit parser: Parser<AnyToken, Int>, call: Call) {
+fn run_call(edit parser: Parser, call: Call) {
+  spec scope = scope_of(old parser)
+  spec from = (old parser).position()
+
   claim parser.continues(old parser)
+  claim reaches(parser, old parser, after_call(call, scope, from))
 
   match call {
     :eat(kind) => _ = parser.eat(kind)
@@ -59,23 +80,54 @@ fn run_call(edit parser: Parser<AnyToken, Int>, call: Call) {
     :chain(first, constructs) => {
       start = parser.checkpoint()
       run(edit parser, first)
-      for construct in constructs {
+      for done, construct in constructs {
         invariant parser.continues(old parser)
+        invariant if after_calls(first, scope, from) is some(middle) {
+          reaches(parser, old parser, after_constructs(constructs[..done], scope, middle))
+        }
 
         marker = parser.open_at(start, construct.resume_at)
         run(edit parser, construct.inside)
         if construct.is_abandoned { parser.abandon(marker) } else { parser.close(marker, 0) }
       }
     }
-    :list(shape, item) => parser.list(shape, (edit inner) => run(edit inner, item))
+    :list(shape, item) => parser.list(shape, (edit inner) => {
+      invariant if after_call(call, scope, from) is some(end) {
+        parser.has_same_errors(old parser)
+          and after_items(shape, item, scope.inside(shape.declared()), parser.position()) == end
+      }
+
+      run(edit inner, item)
+    })
   }
 }
 
 // A list ends whatever its item function does. `scripts` says what that is, at each position.
-pub fn any_list(edit parser: Parser<AnyToken, Int>, shape: ListShape<Int>, scripts: [List<Call>]) {
+pub fn any_list(edit parser: Parser, shape: ListShape<Kind>, scripts: [List<Call>]) {
   claim terminates
 
   parser.list(shape, (edit inner) => {
     if scripts.get(inner.position()) is some(calls) { run(edit inner, calls) }
   })
+}
+
+// Input that matches a grammar, within the depth limit, gets no diagnostic, missing token or error
+// node.
+pub fn parse(tokens: [AnyToken], calls: [Call], depth_limit: Size) -> Parsed<Kind, Int> {
+  claim if matches(tokens, calls, depth_limit) {
+    result.diagnostics.size == 0 and tree.faults(result.root.children).size == 0
+  }
+
+  var parser = Parser.new(tokens, depth_limit)
+  run(edit parser, calls)
+  parser.finish(0)
+}
+
+// That claim would say nothing if no input matched. These are a list of lists, and `1 2 1 3 1`.
+pub proof fn some_input_matches() {
+  spec inner = ListShape<Kind> { description: "", starts: [1], until: [], separator: 2 }
+  spec outer = ListShape<Kind> { ..inner, separator: 3, allows_empty: false }
+  spec tokens = [1, 2, 1, 3, 1].map(code => AnyToken { code: Kind(code) })
+
+  claim matches(tokens, [:list(outer, [:list(inner, [:expect_token(1, [])])])], 2)
 }
