@@ -79,7 +79,13 @@ fn ListShape.resuming_points<K: Equal + Copy + Owned>(self) -> List<K> {
 
 // Moves to the start of the next item, or returns false if the list has ended.
 fn Parser.seek_item(edit self, shape: ListShape<T.Kind>, edit progress: ListProgress) -> Bool {
-  spec is_on_track = (old self).is_within_depth_limit()
+  // This is a condition and not a `proved require`, which an importer might have to prove.
+  spec is_declared = every kind: T.Kind {
+    if shape.declares(kind) { (old self).declarations().any(kinds => kinds.has(kind)) }
+  }
+
+  spec is_on_track = is_declared
+    and (old self).is_within_depth_limit()
     and (old self).position() >= old progress.next_item_from
     and old progress.previous != :separator
   spec wanted = list_step(
@@ -90,17 +96,13 @@ fn Parser.seek_item(edit self, shape: ListShape<T.Kind>, edit progress: ListProg
     is_after_item: old progress.previous == :item,
   )
 
-  proved require every kind: T.Kind {
-    if shape.declares(kind) { @declarations().any(kinds => kinds.has(kind)) }
-  }
-
   claim terminates
   claim never panics
   claim @continues(old self)
 
   // A token that ends the list is never passed, and never begins an item.
-  claim every index in (old self).position()..@position() {
-    not shape.until.has(@tokens[index].kind())
+  claim if is_declared {
+    every index in (old self).position()..@position() { not shape.until.has(@tokens[index].kind()) }
   }
 
   claim if result { not @is_at_any(shape.until) }
@@ -128,8 +130,10 @@ fn Parser.seek_item(edit self, shape: ListShape<T.Kind>, edit progress: ListProg
 
   loop {
     invariant @continues(old self)
-    invariant every index in (old self).position()..@position() {
-      not shape.until.has(@tokens[index].kind())
+    invariant if is_declared {
+      every index in (old self).position()..@position() {
+        not shape.until.has(@tokens[index].kind())
+      }
     }
 
     invariant if is_on_track and wanted is not :mismatch {
