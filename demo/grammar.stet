@@ -105,7 +105,6 @@ fn if_statement(edit parser: Parser) {
     if parser.is_at(:if_keyword) { if_statement(edit parser) } else { block(edit parser) }
   }
 
-  prove parser.continues(opened)
   parser.close(marker, :if_statement)
 }
 
