@@ -22,6 +22,8 @@
 - A wrong token in place of the wanted one gives both an error node and a missing token.
 - A list takes a token that can begin an item as an item, even if an enclosing construct resumes at
   it or a separator was due. The separator is then recorded as missing.
+- A list ends only at the end of the input, a token in its `until` or a resuming point. It skips any
+  other token as an error, so input only matches it if one of those follows.
 - A list's `starts` aren't resuming points for the constructs inside it, unless they're also in its
   `resume_at`.
 - If an item function consumes nothing, the list skips that token. If the token is a resuming point,
@@ -29,3 +31,6 @@
 - A separator with no item before it gives a missing item, even if trailing separators are allowed.
 - Past the depth limit, the grammar sees the end of the input, so that construct's closing bracket is
   recorded as missing. The brackets that are left over can then cause one more error further on.
+- Past the depth limit, recovery still skips real tokens, and `advance` still accepts them.
+- The too-deep diagnostic starts at the token that was accepted. If another error ends just before
+  that token, it counts as a follow-on error and only lengthens that one.

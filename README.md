@@ -112,22 +112,52 @@ a checkpoint outside its node, or calling `advance` at the end is a bug in the g
 These hold for any input, and any order of calls:
 
 - Every token is in the tree exactly once, in order, and each node holds just the tokens of its span.
-- Recovery never skips a token that an open construct has declared as a resuming point. That's proved
-  of each call but `list`, and of the step that makes all of a list's own moves. The short loop that
-  declares a list's resuming points and repeats that step is only tested.
-- Each item of a list begins after the last one did, and a list's step only gives up at the end, at
-  a resuming point or past the depth limit. A whole list is proved to end for an item function that
-  runs any script of calls other than `list` and `open_at`.
+- No call but `list` skips a token that an open construct has declared as a resuming point, or goes
+  back. `expect_token` and `expect_start` don't skip what you want or its `followed_by` either.
 - Diagnostics are in order, and no two share a position. An error isn't reported if no token has been
   accepted since the last one.
-- Every missing token and error node lies within a diagnostic.
-- Within the depth limit, `expect_token` accepts the wanted token with no error if it's next.
+- Every missing token and error node lies within a diagnostic, and so does the place where
+  `expect_token` or `expect_start` met a mismatch.
+- Within the depth limit, `expect_token` and `eat` accept the wanted token with no error if it's
+  next. Opening and ending a marker adds no error.
+- `peek`, `is_at`, `is_at_any` and `is_at_end` show the tokens that are coming. They hide them only
+  beyond the depth limit and after a diagnostic, and hide all of them once a token is accepted there.
+- A list's step, which moves to its next item, never goes to one that begins at or before the last,
+  or at a token in `until`.
 - `expect_token`, `expect_start` and a list's step never panic, if your `kind` doesn't.
+
+What `list` does depends on its item function. These are proved for the demo's grammar and for every
+scripted grammar, which is described below:
+
+- Neither a list nor its items skip its `until`, its separator, its `resume_at`, or a resuming point
+  of an enclosing construct. It leaves the declarations as it found them.
+- It stops only at the end, at a resuming point, or after a diagnostic beyond the depth limit.
+
+A scripted grammar (proved.stet) is any nesting of the parser's calls, with choices by `peek`, lists
+inside lists, abandoned markers and checkpoints that are used many times. It can be of any depth,
+but a rule in it can't call itself. For each one, on any input:
+
+- It ends, even if a list's item function consumes nothing.
+- Input that matches it, within the depth limit, gets no diagnostic, missing token or error node.
+  matching.stet says what matching means. An item has to have at least one token, and a list has to
+  be followed by one of `until`, a resuming point or the end.
+
+The proofs are made for the demo's tokens and the scripts', and not for yours. You needn't prove
+anything to use the kit. To rely on a rule, claim it of your own function, and give each of your
+parsing functions `claim parser.continues(old parser)`, as demo/grammar.stet does. Without that,
+`list`'s claims aren't known for a recursive grammar, and your first proof can spend a minute trying.
 
 ## What's only tested
 
-Which node each token goes in, where recovery stops short of a resuming point, and what diagnostics
-say are compared with a plain model, on generated grammars and input. The depth limit, `walk`,
-`outline` and the panics above have example tests. The demo's grammar is tried on generated programs,
-which get no errors when they're correct. test/large.stet parses inputs of a million tokens, which
-took under 0.1 s each when it was written.
+Generated grammars are run on generated input, and compared with a plain model. That covers which
+node each token goes in, what diagnostics say, what a list records when its input is wrong, and how
+parsing goes on past the depth limit. It also covers that a grammar which uses its markers and
+checkpoints properly never panics. Misuse of those is checked on every call.
+
+`walk`, `outline`, empty items and the panics above have example tests. The demo's grammar is tried
+on generated programs, which get no errors when they're correct. That it ends, and that deep input
+doesn't overflow the stack, is only tested.
+
+test/large.stet parses inputs of a million tokens, which take about 0.1 s each at most.
+test/importer.sh runs the example above from a separate project, and sees that a forgotten marker
+doesn't compile. slow/importer_proof.sh, which is run by hand, proves a user's claim there.
