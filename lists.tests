@@ -59,6 +59,25 @@ test "a broken item doesn't swallow the next, if its start is a resuming point" 
     == "(root (list b <missing !> a)) | 1..1 expected !"
 }
 
+// A statement is "a=1", or "d" and then the names that it declares, with nothing to end them.
+fn statements(edit parser: LetterParser) {
+  shape = ListShape<Char> { ..plain, starts: ['a', 'd'], resume_at: ['a', 'd'] }
+  parser.list(shape, (edit inner) => {
+    marker = inner.open()
+    if inner.eat('d') {
+      inner.list(commas, item)
+    } else {
+      for kind in ['a', '=', '1'] { inner.expect_token(kind) }
+    }
+
+    inner.close(marker, "statement")
+  })
+}
+
+test "a list doesn't make up a separator to take the start of the next statement" {
+  expect parsed("da,aa=1", statements) == "(root (statement d a , a) (statement a = 1))"
+}
+
 test "a token that ends the list doesn't begin an item" {
   expect list_of("ab!", ListShape { ..plain, until: ['b'] }, item) == "(root (list a) b !)"
 }
