@@ -107,6 +107,13 @@ fn Parser.seek_item(edit self, shape: ListShape<T.Kind>, edit progress: ListProg
 
   claim if result { not @is_at_any(shape.until) }
 
+  // It never makes up a separator to take a token at which only an enclosing construct resumes.
+  claim if result and shape.separator is some(separator) and old progress.previous == :item {
+    not @is_declared_at(@position())
+      or @is_at_any(shape.resume_at)
+      or any index in (old self).position()..@position() { @tokens[index].kind() == separator }
+  }
+
   // Each item begins after the last one did.
   claim if result {
     old progress.next_item_from <= @position() < progress.next_item_from <= @tokens.size
@@ -146,6 +153,10 @@ fn Parser.seek_item(edit self, shape: ListShape<T.Kind>, edit progress: ListProg
         } else {
           progress.previous == old progress.previous and @position() == (old self).position()
         }
+    }
+
+    invariant if progress.previous != old progress.previous and shape.separator is some(separator) {
+      any index in (old self).position()..@position() { @tokens[index].kind() == separator }
     }
 
     decreases @tokens.size - @builder.position
@@ -260,9 +271,10 @@ pub spec fn list_step<T: Token>(
 
   kind = tokens.get(next)?.kind() else return ending
   if shape.until.has(kind) { return ending }
-  if shape.starts.has(kind) {
-    return if may_go_on { :item(next) } else { :mismatch }
-  }
+  if shape.starts.has(kind) and may_go_on { return :item(next) }
+
+  // The list says that this token begins one of its own items, so a separator was left out.
+  if shape.starts.has(kind) and shape.resume_at.has(kind) { return :mismatch }
 
   if declarations.any(kinds => kinds.has(kind)) and not shape.separates(kind) {
     ending

@@ -140,3 +140,34 @@ test "a short list has no error exactly if it's written correctly" {
     expect outline.contains("<") != correct.has(body)
   }
 }
+
+// This writes correct input from the shape, and so doesn't depend on how a list reads it.
+test "a correct list ends with no error at any resuming point that can't continue it" {
+  shape = ListShape {
+    ..plain,
+    separator: each(some(','), none),
+    allows_empty: each(true, false),
+    allows_trailing_separator: each(true, false),
+  }
+
+  separator = if shape.separator is none { "" } else { "," }
+  var bodies = [1, 2, 3].map(count => List<Text>.filled(count, "a").join(separator))
+  if shape.allows_trailing_separator { bodies += bodies.map(body => body + separator) }
+  if shape.allows_empty { bodies.push("") }
+
+  for body in bodies {
+    continuations = if separator == "," and body.ends_with("a") { "," } else { "ab{separator}" }
+    for follower in "ab,);".chars {
+      if continuations.chars.has(follower) { continue }
+      outline = parsed("{body}{follower}", (edit parser) => {
+        marker = parser.open(resume_at: [follower])
+        parser.list(shape, item)
+        expect parser.position() == body.size
+        parser.expect_token(follower)
+        parser.abandon(marker)
+      })
+
+      expect not outline.contains("|")
+    }
+  }
+}
