@@ -20,8 +20,10 @@
 
 ## Other rules that a user would notice
 - A wrong token in place of the wanted one gives both an error node and a missing token.
-- A list takes a token that can begin an item as an item, even if an enclosing construct resumes at
-  it or a separator was due. The separator is then recorded as missing.
+- Where an item may come next, a list takes a token that can begin one, even if an enclosing construct
+  resumes at it.
+- Where a separator was due, it's recorded as missing before such a token. But the list ends there if
+  an enclosing construct resumes at the token, unless the list's own `resume_at` has it too.
 - A list ends only at the end of the input, a token in its `until` or a resuming point. It skips any
   other token as an error, so input only matches it if one of those follows.
 - A list's `starts` aren't resuming points for the constructs inside it, unless they're also in its

@@ -29,6 +29,9 @@ type ListProgress { previous: ListPart = :nothing, next_item_from: Size = 0 }
 // Missing items and separators are recorded, and other tokens are gathered into error nodes. The
 // list stops at the end, or at a resuming point that it can't use. It makes no node of its own.
 //
+// If an item's start comes where a separator is due, the separator is recorded as missing. But if
+// an enclosing construct resumes there, the list stops, unless its own `resume_at` has that kind.
+//
 // `parse_item` is never called twice at one position, so the list ends even if it consumes nothing.
 pub fn Parser.list(edit self, shape: ListShape<T.Kind>, parse_item: fn(edit Parser<T, N>)) {
   // These are proved for each item function that's passed, and hold if that `continues` too.
@@ -220,6 +223,11 @@ fn Parser.next_list_part(self, shape: ListShape<T.Kind>, progress: ListProgress)
   is_separator = shape.separator is some(separator) and separator == kind
   is_item = shape.starts.has(kind) and @position() >= progress.next_item_from
   if is_separator and progress.previous == :item { return :separator }
+
+  // Correct input can have such a token after the list, so no separator is missing before it.
+  is_left_to_enclosing = @nesting.resumes_at(kind) and not shape.resume_at.has(kind)
+  if is_left_to_enclosing and shape.separator_due(progress) is not none { return :nothing }
+
   if is_item { :item } else if is_separator { :separator } else { :nothing }
 }
 

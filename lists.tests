@@ -78,6 +78,13 @@ test "a list doesn't make up a separator to take the start of the next statement
   expect parsed("da,aa=1", statements) == "(root (statement d a , a) (statement a = 1))"
 }
 
+test "a list makes up a separator before a token in its own resume_at" {
+  shape = ListShape { ..commas, starts: ['a', ';'] }
+  expect list_of("a;", shape, item) == "(root (list a) ;)"
+  expect list_of("a;", ListShape { ..shape, resume_at: [';'] }, item)
+    == "(root (list a <missing ,> ;)) | 1..1 expected ,"
+}
+
 test "a token that ends the list doesn't begin an item" {
   expect list_of("ab!", ListShape { ..plain, until: ['b'] }, item) == "(root (list a) b !)"
 }

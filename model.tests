@@ -203,7 +203,11 @@ fn Model.list(edit self, shape: Shape, item: [Rule], outer: [Kind]) {
 
     if @sees(shape.until) { break }
     if @sees(starts) and not tried_at.has(@at) and not @sees(just(due)) {
-      if due is some(separator) { @miss(separator.name) }
+      if due is some(separator) {
+        if @sees(outer) and not @sees(shape.resume_at) { break }
+        @miss(separator.name)
+      }
+
       tried_at.add(@at)
       @run(item, resume)
       (needs_item, is_after_item) = (false, true)
