@@ -160,3 +160,17 @@ test "very deep input doesn't overflow the stack" {
   expect parsed("-".repeat(300_000), negation)
     .ends_with(") | 1000..300000 nested more than 1000 levels deep")
 }
+
+// Entries such as "kv", each inside the last. On "=;=;…" it only ever moves by skipping.
+fn entries(edit parser: LetterParser) {
+  if parser.is_at_end() { return }
+  marker = parser.open()
+  parser.expect_token('k', followed_by: ['='])
+  parser.expect_token('v', followed_by: [';'])
+  entries(edit parser)
+  parser.close(marker, "entry")
+}
+
+test "the depth limit holds even if no token is ever accepted" {
+  expect parsed("=;".repeat(50), entries, depth_limit: 2).count("(entry") == 3
+}
