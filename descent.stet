@@ -60,6 +60,9 @@ pub unique type Parser<T: Token, N: Owned> {
     }
   }
 
+  // No call gives a grammar that's beyond the depth limit a new token to go deeper for.
+  claim every method { @heeds_depth_limit(old self) }
+
 // The start of a node. Code that neither closes nor abandons it doesn't compile.
 pub unique type Marker { depth: Size } must finish
 
@@ -231,12 +234,14 @@ pub spec fn Parser.is_declared_at(self, index: Int) -> Bool {
 pub spec fn Parser.skipped(self) -> [Int] { tree.skipped(@builder.pending) }
 
 // What a parsing function has to keep to, compared with the parser that it was given: it ends the
-// markers that it opens, doesn't go back, and skips nothing that was declared outside it.
+// markers that it opens, doesn't go back, and skips nothing that was declared outside it. Any
+// function that does so by the parser's own calls also heeds the depth limit.
 pub spec fn Parser.continues(self, before: Parser<T, N>) -> Bool {
   identical(@tokens, before.tokens)
     and @depth_limit == before.depth_limit
     and @position() >= before.position()
     and @declarations() == before.declarations()
+    and @heeds_depth_limit(before)
     and every index in @skipped() {
       before.skipped().has(index) or not before.is_declared_at(index)
     }
@@ -259,6 +264,16 @@ pub spec fn Parser.has_diagnostic_at(self, position: Int) -> Bool {
 pub spec fn Parser.levels_left(self) -> Int { @depth_limit - @declarations().size }
 
 pub spec fn Parser.is_within_depth_limit(self) -> Bool { @levels_left() >= 0 }
+
+// Beyond the depth limit, moving forward in any way hides the input, and it stays hidden there.
+pub spec fn Parser.heeds_depth_limit(self, before: Parser<T, N>) -> Bool {
+  is_still_beyond = not before.is_within_depth_limit() and not @is_within_depth_limit()
+  if is_still_beyond and (@position() > before.position() or before.visible().size == 0) {
+    @visible().size == 0
+  } else {
+    true
+  }
+}
 
 // The tokens that the grammar can see: all that are left, unless it has gone past the depth limit.
 pub spec fn Parser.visible(self) -> [T] {
