@@ -33,6 +33,7 @@
 - A separator with no item before it gives a missing item, even if trailing separators are allowed.
 - Past the depth limit, the grammar sees the end of the input, so that construct's closing bracket is
   recorded as missing. The brackets that are left over can then cause one more error further on.
-- Past the depth limit, recovery still skips real tokens, and `advance` still accepts them.
+- Past the depth limit, recovery still skips real tokens, and `advance` still accepts them. Skipping
+  hides the input as accepting does, but its diagnostic says what was expected.
 - The too-deep diagnostic starts at the token that was accepted. If another error ends just before
   that token, it counts as a follow-on error and only lengthens that one.

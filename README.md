@@ -102,7 +102,8 @@ what comes just after a token, so that leaving the token out doesn't cost its ne
 
 Input that nests more than `depth_limit` markers and lists deep, 1000 by default, gets a diagnostic
 and doesn't overflow the stack. That needs each of your recursions to open a marker or a list, and
-to go deeper only after it has seen a token. Lower the limit where stacks are small, as in a browser.
+to go deeper only if it has seen a token, which it then moves past. Lower the limit where stacks are
+small, as in a browser.
 
 A marker that you neither close nor abandon is a compile error. Closing markers out of order, using
 a checkpoint outside its node, or calling `advance` at the end is a bug in the grammar, and panics.
@@ -121,7 +122,8 @@ These hold for any input, and any order of calls:
 - Within the depth limit, `expect_token` and `eat` accept the wanted token with no error if it's
   next. Opening and ending a marker adds no error.
 - `peek`, `is_at`, `is_at_any` and `is_at_end` show the tokens that are coming. They hide them only
-  beyond the depth limit and after a diagnostic, and hide all of them once a token is accepted there.
+  beyond the depth limit and after a diagnostic. Once a token is accepted or skipped there, they hide
+  all of them until the grammar is back within the limit.
 - A list's step, which moves to its next item, never goes to one that begins at or before the last,
   or at a token in `until`.
 - `expect_token`, `expect_start` and a list's step never panic, if your `kind` doesn't.

@@ -36,8 +36,8 @@ pub unique type Parser<T: Token, N: Owned> {
   nesting: Nesting<T.Kind>,
   depth_limit: Size,
 
-  // This is set when a token is accepted beyond the limit, and not when a marker is opened there,
-  // so that a token which the grammar has just looked at is still there after `open`.
+  // This is set when a token is accepted or skipped beyond the limit, and not when a marker is
+  // opened there, so that a token which the grammar has just looked at is still there after `open`.
   is_too_deep: Bool = false,
 }
   claim @reporter.reach() <= @builder.position <= @tokens.size
@@ -73,7 +73,7 @@ pub data Parsed<K: Owned, N: Owned> { root: Node<K, N>, diagnostics: List<Diagno
 
 // `depth_limit` keeps deep input from overflowing the stack. If a token is accepted while more
 // markers and lists than that are open, it's reported as too deep, and the input then seems to have
-// ended until the grammar is back within the limit.
+// ended until the grammar is back within the limit. Skipping a token there hides the input too.
 pub fn Parser.new(tokens: [T], depth_limit: Size = default_depth_limit) -> Parser<T, N> {
   claim identical(result.tokens, tokens) and result.position() == 0
   claim result.declarations().size == 0 and result.depth_limit == depth_limit

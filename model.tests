@@ -169,6 +169,7 @@ fn Model.skip(edit self, what: Str, first_stops: [Kind], stops: [Kind]) {
 
   @outline.add(">")
   @errors[@errors.size - 1].1 = @at
+  if @levels_left < 0 { @is_cut_off = true }
 }
 
 fn Model.want(edit self, what: Str, kinds: [Kind], resume: [Kind]) {

@@ -102,6 +102,7 @@ fn Parser.skip_to(edit self, end: Size, take expected: Expected<T.Kind>) {
   if end == @position() { return }
   @reporter.report(Span { start: @position(), end }, :expected(expected))
   @builder.add_error(end)
+  if @nesting.depth() > @depth_limit { @is_too_deep = true }
 }
 
 fn Parser.record_missing(edit self, take expected: Expected<T.Kind>) {
