@@ -109,6 +109,17 @@ test "a checkpoint from outside the innermost node is refused" {
   })
 }
 
+test "a checkpoint from outside the innermost node is refused even if nothing lies between" {
+  expect panics((edit parser) => {
+    start = parser.checkpoint()
+    _ = parser.expect_start(['a'], "a")
+    outer = parser.open()
+    parser.advance()
+    parser.abandon(parser.open_at(start))
+    parser.abandon(outer)
+  })
+}
+
 test "a checkpoint that a node has closed across is refused" {
   expect panics((edit parser) => {
     marker = parser.open()
