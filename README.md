@@ -106,7 +106,9 @@ to go deeper only if it has seen a token, which it then moves past. Lower the li
 small, as in a browser.
 
 A marker that you neither close nor abandon is a compile error. Closing markers out of order, using
-a checkpoint outside its node, or calling `advance` at the end is a bug in the grammar, and panics.
+a checkpoint while other markers or lists are open than when it was taken, or calling `advance` at
+the end is a bug in the grammar, and panics. Once you've closed a node at an earlier checkpoint, don't
+use a later one: that mistake panics only on some inputs.
 
 ## What's proved
 
@@ -154,7 +156,7 @@ parsing functions `claim parser.continues(old parser)`, as demo/grammar.stet doe
 Generated grammars are run on generated input, and compared with a plain model. That covers which
 node each token goes in, what diagnostics say, what a list records when its input is wrong, and how
 parsing goes on past the depth limit. It also covers that a grammar which uses its markers and
-checkpoints properly never panics. Misuse of those is checked on every call.
+checkpoints properly never panics, and that one which uses a checkpoint in another node always does.
 
 `walk`, `outline`, empty items and the panics above have example tests. The demo's grammar is tried
 on generated programs, which get no errors when they're correct. That it ends, and that deep input

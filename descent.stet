@@ -67,7 +67,7 @@ pub unique type Parser<T: Token, N: Owned> {
 pub unique type Marker { depth: Size } must finish
 
 // A place among the children of the innermost node, at which you can later begin a node.
-pub type Checkpoint { child: Size, position: Size }
+pub type Checkpoint { construct: Size, child: Size, position: Size }
 
 pub data Parsed<K: Owned, N: Owned> { root: Node<K, N>, diagnostics: List<Diagnostic<K>> }
 
@@ -155,7 +155,11 @@ pub fn Parser.open(edit self, resume_at: [T.Kind] = []) -> Marker {
 
 // Remembers the place before the next token, for `open_at`. You don't have to use it.
 pub fn Parser.checkpoint(self) -> Checkpoint {
-  Checkpoint { child: @builder.pending.size, position: @position() }
+  Checkpoint {
+    construct: @nesting.innermost_id(),
+    child: @builder.pending.size,
+    position: @position(),
+  }
 }
 
 // Like `open`, but the node also holds all that was parsed since the checkpoint, as a binary
@@ -171,7 +175,8 @@ pub fn Parser.open_at(edit self, checkpoint: Checkpoint, resume_at: [T.Kind] = [
 }
 
 fn Parser.is_among_children(self, checkpoint: Checkpoint) -> Bool {
-  @nesting.first_child() <= checkpoint.child <= @builder.pending.size
+  checkpoint.construct == @nesting.innermost_id()
+    and @nesting.first_child() <= checkpoint.child <= @builder.pending.size
     and @builder.start_of(checkpoint.child) == checkpoint.position
 }
 

@@ -1,10 +1,11 @@
 // The stack of constructs that are open, and the kinds of token at which they can resume.
 
 // `inherited` is how many resuming points there were before this construct added its own.
-type Construct { first_child: Size, inherited: Size }
+type Construct { id: Size, first_child: Size, inherited: Size }
 
 internal type Nesting<K: Equal + Copy + Owned> {
   constructs: List<Construct> = [],
+  last_id: Size = 0,
 
   // This has each kind once, so recovery takes no longer when the nesting is deep.
   resuming_points: List<K> = [],
@@ -28,6 +29,9 @@ internal fn Nesting.new() -> Nesting<K> { Nesting {} }
 
 internal fn Nesting.depth(self) -> Size { @constructs.size }
 
+// No two constructs of one parse have the same id, and the root's is 0.
+internal fn Nesting.innermost_id(self) -> Size { @constructs.last()?.id else 0 }
+
 // Where the children of the innermost construct begin. Outside any construct, they're the root's.
 internal fn Nesting.first_child(self) -> Size { @constructs.last()?.first_child else 0 }
 
@@ -38,7 +42,8 @@ internal fn Nesting.resumes_at(self, kind: K) -> Bool {
 }
 
 internal fn Nesting.enter(edit self, first_child: Size, resume_at: [K]) {
-  @constructs.push(Construct { first_child, inherited: @resuming_points.size })
+  @last_id += 1
+  @constructs.push(Construct { id: @last_id, first_child, inherited: @resuming_points.size })
   for kind in resume_at { @resuming_points.push_unique(kind) }
   @declarations = proof_only(@declarations + [resume_at])
 }
