@@ -117,6 +117,8 @@ These hold for any input, and any order of calls:
 - Every token is in the tree exactly once, in order, and each node holds just the tokens of its span.
 - No call goes back, or skips a token that an open construct has declared as a resuming point. For
   `list`, see below. `expect_token` and `expect_start` never skip what you want, or `followed_by`.
+- Those two only give up at `followed_by`, a resuming point, the end or beyond the depth limit, and
+  they then record something as missing.
 - Diagnostics are in order, and no two share a position. An error isn't reported if no token has been
   accepted since the last one.
 - Every missing token and error node lies within a diagnostic, and so does the place where

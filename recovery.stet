@@ -25,6 +25,9 @@ pub fn Parser.expect_token(edit self, kind: T.Kind, followed_by: [T.Kind] = []) 
   // It skips only as far as it has to.
   claim @has_not_skipped([kind], old self) and @has_not_skipped(followed_by, old self)
 
+  // It doesn't give up early, and the tree shows where it did.
+  claim result or @has_given_up(followed_by)
+
   if not @is_at(kind) and not @recover([kind], :token(kind), followed_by) { return false }
   @advance()
   true
@@ -44,6 +47,7 @@ pub fn Parser.expect_start(
   claim if (old self).is_at_any(starts) { result and identical(self, old self) }
   claim if not (old self).is_at_any(starts) { @has_diagnostic_at((old self).position()) }
   claim @has_not_skipped(starts, old self) and @has_not_skipped(followed_by, old self)
+  claim result or @has_given_up(followed_by)
 
   @is_at_any(starts) or @recover(starts, :construct(description), followed_by)
 }
@@ -110,4 +114,10 @@ fn Parser.record_missing(edit self, take expected: Expected<T.Kind>) {
 
   @reporter.report(Span { start: @position(), end: @position() }, :expected(expected))
   @builder.add_missing(expected)
+}
+
+// Something has just been recorded as missing, at a token that recovery mustn't skip or at the end.
+pub spec fn Parser.has_given_up(self, followed_by: [T.Kind]) -> Bool {
+  @builder.pending.last() is some(:missing(_))
+    and (@is_at_end() or @is_declared_at(@position()) or @is_at_any(followed_by))
 }
