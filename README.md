@@ -120,7 +120,8 @@ These hold for any input, and any order of calls:
 - Those two only give up at `followed_by`, a resuming point, the end or beyond the depth limit, and
   they then record something as missing.
 - Diagnostics are in order, and no two share a position. An error isn't reported if no token has been
-  accepted since the last one.
+  accepted since the last one. No later call withdraws or shortens a diagnostic.
+- `finish` skips only the tokens that your grammar left.
 - Every missing token and error node lies within a diagnostic, and so does the place where
   `expect_token` or `expect_start` met a mismatch.
 - Within the depth limit, `expect_token` and `eat` accept the wanted token with no error if it's

@@ -63,6 +63,11 @@ pub unique type Parser<T: Token, N: Owned> {
   // No call gives a grammar that's beyond the depth limit a new token to go deeper for.
   claim every method { @heeds_depth_limit(old self) }
 
+  // No call withdraws or shortens a diagnostic.
+  claim every method {
+    diagnostics.covers_all(@reporter.diagnostics, old @reporter.diagnostics)
+  }
+
 // The start of a node. Code that neither closes nor abandons it doesn't compile.
 pub unique type Marker { depth: Size } must finish
 
@@ -216,6 +221,11 @@ pub fn Parser.finish(take self, take kind: N) -> Parsed<T.Kind, N> {
     diagnostics.covers(result.diagnostics, fault)
   }
 
+  // It keeps the diagnostics so far, and skips only the tokens that the grammar left.
+  claim diagnostics.covers_all(result.diagnostics, old @reporter.diagnostics)
+  claim tree.skipped(result.root.children)
+    == (old self).skipped() + range_list((old self).position(), old @tokens.size)
+
   // If the grammar took all of the input with no error, finishing doesn't add one.
   claim if (old self).has_no_errors() and (old self).position() == old @tokens.size {
     result.diagnostics.size == 0 and tree.faults(result.root.children).size == 0
@@ -240,13 +250,14 @@ pub spec fn Parser.skipped(self) -> [Int] { tree.skipped(@builder.pending) }
 
 // What a parsing function has to keep to, compared with the parser that it was given: it ends the
 // markers that it opens, doesn't go back, and skips nothing that was declared outside it. Any
-// function that does so by the parser's own calls also heeds the depth limit.
+// function that does so by the parser's own calls also heeds the depth limit and keeps diagnostics.
 pub spec fn Parser.continues(self, before: Parser<T, N>) -> Bool {
   identical(@tokens, before.tokens)
     and @depth_limit == before.depth_limit
     and @position() >= before.position()
     and @declarations() == before.declarations()
     and @heeds_depth_limit(before)
+    and diagnostics.covers_all(@reporter.diagnostics, before.reporter.diagnostics)
     and every index in @skipped() {
       before.skipped().has(index) or not before.is_declared_at(index)
     }

@@ -29,9 +29,7 @@ internal fn Reporter.new() -> Reporter<K> { Reporter {} }
 internal fn Reporter.report(edit self, span: Span, take problem: Problem<K>) {
   proved require @reach() <= span.start
   claim @reach() == span.end and covers(@diagnostics, span)
-  claim every other: Span {
-    if covers(old @diagnostics, other) { covers(@diagnostics, other) }
-  }
+  claim covers_all(@diagnostics, old @diagnostics)
 
   // Any other error is reported as it was given, and the earlier ones are left alone.
   claim if (old self).reach() < span.start {
@@ -66,5 +64,12 @@ pub spec fn are_apart<K: Owned>(diagnostics: [Diagnostic<K>]) -> Bool {
 pub spec fn covers<K: Owned>(diagnostics: [Diagnostic<K>], span: Span) -> Bool {
   any diagnostic in diagnostics {
     diagnostic.span.start <= span.start and span.end <= diagnostic.span.end
+  }
+}
+
+// Whatever lay within one of the earlier diagnostics still lies within one.
+pub spec fn covers_all<K: Owned>(diagnostics: [Diagnostic<K>], earlier: [Diagnostic<K>]) -> Bool {
+  every span: Span {
+    if covers(earlier, span) { covers(diagnostics, span) }
   }
 }
