@@ -54,7 +54,6 @@ pub fn parse(tokens: [Token]) -> Parsed<Kind, Syntax> {
   parser.finish(:file)
 }
 
-// allow(may-not-terminate): each level accepts a token and opens a marker, which the kit limits.
 fn statement(edit parser: Parser) {
   claim parser.continues(old parser)
 
@@ -108,6 +107,7 @@ fn if_statement(edit parser: Parser) {
   parser.close(marker, :if_statement)
 }
 
+// allow(may-not-terminate): each level accepts a token and opens a marker, which the kit limits.
 fn block(edit parser: Parser) {
   claim parser.continues(old parser)
 
@@ -127,7 +127,6 @@ table precedence(kind: Kind) -> Int? {
 }
 
 // Parses operands, and the operators between them whose precedence is above `floor`.
-// allow(may-not-terminate): each level accepts a token and opens a marker, which the kit limits.
 fn expression(edit parser: Parser, floor: Int = 0) {
   claim parser.continues(old parser)
 
@@ -178,6 +177,7 @@ fn group(edit parser: Parser) {
   parser.close(marker, :group)
 }
 
+// allow(may-not-terminate): each level accepts a token and opens a marker, which the kit limits.
 fn arguments(edit parser: Parser) {
   claim parser.continues(old parser)
 
