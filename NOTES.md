@@ -9,6 +9,15 @@
 - **How deep may input nest?** The spec gives no limit, but a recursive parser with none overflows
   the stack on a long run of `(`, and then there is no tree. So there is a `depth_limit`, which is
   1000 unless the caller sets it. Going past it is a diagnostic, and the tree is still complete.
+- **Should going too deep silence all later errors?** The kit doesn't know which tokens are brackets,
+  so each closing bracket that's left over can cause a follow-on error. In the demo, 600 nested
+  blocks that each end in `a;}` get 101 diagnostics. We report them, since silencing them would hide
+  real mistakes in the rest of the file too.
+- **Should a too-deep error replace the one just before it?** A position gets one error, and the first
+  one wins. So if the limit is met straight after another error, no message mentions the limit.
+- **Who gets a separator that an enclosing construct also resumes at?** The list does, even with no
+  item before it, so that `f(g(,1))` has one error. But then an empty list, or a trailing separator,
+  can't be followed by that token.
 
 ## Rules that must always hold
 1. Every token I pass in appears in the tree exactly once, in order, however broken the input is.
@@ -32,7 +41,7 @@
   the list stops instead, unless it's the list's separator.
 - A separator with no item before it gives a missing item, even if trailing separators are allowed.
 - Past the depth limit, the grammar sees the end of the input, so that construct's closing bracket is
-  recorded as missing. The brackets that are left over can then cause one more error further on.
+  recorded as missing. Each bracket that's left over can then cause another error further on.
 - Past the depth limit, recovery still skips real tokens, and `advance` still accepts them. Skipping
   hides the input as accepting does, but its diagnostic says what was expected.
 - The too-deep diagnostic starts at the token that was accepted. If another error ends just before

@@ -87,7 +87,8 @@ diagnostics into lines and columns. Build it with `stet build demo/main.stet -o 
 A `Node` has a `kind`, a `span` and `children`. Each child is a `:token(index)`, a `:missing(…)`, an
 `:error(span)` of skipped tokens, or another `:node(…)`. Spans and positions are indexes into your
 tokens, so keep white space and comments in those or between their offsets. `node.walk` visits a
-tree without recursion, which matters since a long chain of operators makes a very deep one.
+tree without recursion, which matters since a long chain of operators makes a very deep one. `==` does
+recurse, and overflows a native stack at some 600,000 levels, so compare such trees by `walk`.
 
 ## How it recovers
 
@@ -147,12 +148,14 @@ but a rule in it can't call itself. For each one, on any input:
 - It ends, even if a list's item function consumes nothing.
 - Input that matches it, within the depth limit, gets no diagnostic, missing token or error node.
   matching.stet says what matching means. An item has to have at least one token, and a list has to
-  be followed by one of `until`, a resuming point or the end.
+  be followed by one of `until`, the end, or a resuming point that it doesn't take for its own. It
+  takes its separator, and an item's start if an item may come next or its `resume_at` has that kind.
 
 The proofs are made for the demo's tokens and the scripts', and not for yours. You needn't prove
 anything to use the kit. To rely on a rule, claim it of your own function, and give each of your
 parsing functions `claim parser.continues(old parser)`, as demo/grammar.stet does. Without that,
-`list`'s claims aren't known for a recursive grammar, and your first proof can spend a minute trying.
+`list`'s claims aren't known for a recursive grammar, and your first proof can spend a minute or two
+trying.
 
 ## What's only tested
 
