@@ -108,8 +108,8 @@ small, as in a browser.
 
 A marker that you neither close nor abandon is a compile error. Closing markers out of order, using
 a checkpoint while other markers or lists are open than when it was taken, or calling `advance` at
-the end is a bug in the grammar, and panics. Once you've closed a node at an earlier checkpoint, don't
-use a later one: that mistake panics only on some inputs.
+the end is a bug in the grammar, and panics. It's also a bug to use a checkpoint after `open_at` has
+made a node across it, but that panics only on some inputs.
 
 ## What's proved
 
