@@ -1,33 +1,52 @@
 # Notes
 
 ## Open questions about the spec
-- **Does a missing token in the tree count as an error?** We take "no position gets more than one
-  error" to be about diagnostics. After `((1`, the tree has two missing `)` at the end, so that each
-  node is complete, and there is one diagnostic.
-- **How long does an error suppress the ones that follow?** Until the grammar accepts one token.
-  Tokens that recovery skips don't count.
-- **How deep may input nest?** The spec gives no limit, but a recursive parser with none overflows
-  the stack on a long run of `(`, and then there is no tree. So there is a `depth_limit`, which is
-  1000 unless the caller sets it. Going past it is a diagnostic, and the tree is still complete.
-- **Should going too deep silence all later errors?** The kit doesn't know which tokens are brackets,
-  so each closing bracket that's left over can cause a follow-on error. In the demo, 600 nested
-  blocks that each end in `a;}` get 101 diagnostics. We report them, since silencing them would hide
-  real mistakes in the rest of the file too.
-- **Should a too-deep error replace the one just before it?** A position gets one error, and the first
-  one wins. So if the limit is met straight after another error, no message mentions the limit.
-- **Who gets a separator that an enclosing construct also resumes at?** The list does, even with no
-  item before it, so that `f(g(,1))` has one error. But then an empty list, or a trailing separator,
-  can't be followed by that token.
+- **Should a list be able to declare extra local resuming points?** The ticket lets a construct declare
+  local ones wherever it can declare ordinary ones, but says that a list's extra ones stay ordinary.
+  So `open` and `open_at` take them, and a list's `resume_at` is always ordinary. For local ones, put
+  a marker around the list.
 
 ## Rules that must always hold
 1. Every token I pass in appears in the tree exactly once, in order, however broken the input is.
-2. Recovery never skips a token that an enclosing construct has declared as a resuming point.
+2. Recovery never skips an ordinary resuming point, and skips a local one only as part of a group that
+   opened after it was declared.
 3. A list always advances or stops, even if my item function consumes nothing.
 4. No position gets more than one error, and follow-on errors aren't reported.
 5. Suppression never hides a mistake: whatever is missing or skipped lies within a diagnostic.
 6. Input that matches my grammar, within the depth limit, gets no diagnostic, missing token or error node.
+7. When recovery skips the opening bracket of a group that holds no ordinary resuming point, the whole
+   group lands in one error node.
+8. Parsing takes time roughly in proportion to the tokens, however the brackets nest or fail to pair.
 
 ## Other rules that a user would notice
+
+### Settled by the owner
+- "No position gets more than one error" is about diagnostics. After `((1`, the tree has two missing
+  `)` at the end, so that each node is complete, and there is one diagnostic.
+- An error suppresses the ones that follow until the grammar accepts one token. Tokens that recovery
+  skips don't count.
+- Input may nest as deep as `depth_limit`, which is 1000 unless the caller sets it. Going past it is a
+  diagnostic, and the tree is still complete.
+- Going too deep doesn't silence later errors, since that would hide real mistakes in the rest of the
+  file. So a closing bracket that's left over, and isn't skipped with its group, can cause another.
+- A too-deep error doesn't replace the one just before it. So if the limit is met straight after
+  another error, no message mentions the limit.
+- A list gets its separator even if an enclosing construct also resumes at it, and even with no item
+  before it, so that `f(g(,1))` has one error. So an empty list, or a trailing separator, can't be
+  followed by that token.
+
+### Brackets
+- A kind that's used twice in the pairs makes `Parser.new` panic, on any input.
+- A group is an opening bracket, any run of groups and of tokens that aren't brackets, and the closing
+  bracket of its pair. So a stray or mismatched bracket undoes every group that would be around it.
+- A local resuming point doesn't hold between the brackets of a group that opens at or after the token
+  that was next when it was declared. For `open_at`, that's the time of the call, not the checkpoint.
+- Recovery stops at an opening bracket that it wants, that may follow, or that's a resuming point.
+  Otherwise it skips the whole group, or just that bracket if the group holds an ordinary resuming point.
+- A list whose separator and `until` are local still heeds them wherever it meets them, except in a
+  group that's skipped whole.
+
+### Recovery, lists and depth
 - A wrong token in place of the wanted one gives both an error node and a missing token.
 - Where an item may come next, a list takes a token that can begin one, even if an enclosing construct
   resumes at it.
@@ -37,11 +56,11 @@
   other token as an error, so input only matches it if one of those follows.
 - A list's `starts` aren't resuming points for the constructs inside it, unless they're also in its
   `resume_at`.
-- If an item function consumes nothing, the list skips that token. If the token is a resuming point,
-  the list stops instead, unless it's the list's separator.
+- If an item function consumes nothing, the list skips that token, with its group as in any other
+  skipping. If the token is a resuming point, the list stops instead, unless it's the list's separator.
 - A separator with no item before it gives a missing item, even if trailing separators are allowed.
 - Past the depth limit, the grammar sees the end of the input, so that construct's closing bracket is
-  recorded as missing. Each bracket that's left over can then cause another error further on.
+  recorded as missing. Brackets that are skipped don't count towards the limit.
 - Past the depth limit, recovery still skips real tokens, and `advance` still accepts them. Skipping
   hides the input as accepting does, but its diagnostic says what was expected.
 - The too-deep diagnostic starts at the token that was accepted. If another error ends just before
