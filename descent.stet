@@ -8,6 +8,7 @@ pub module
 part recovery, lists
 
 import ./diagnostics { Reporter }
+import ./groups { Groups, group_last }
 import ./nesting { Nesting }
 import ./tree { Builder }
 
@@ -31,6 +32,7 @@ pub const default_depth_limit = 1000
 // N is the type of a node's kind.
 pub unique type Parser<T: Token, N: Owned> {
   pub readonly tokens: [T],
+  groups: Groups,
   builder: Builder<T.Kind, N>,
   reporter: Reporter<T.Kind>,
   nesting: Nesting<T.Kind>,
@@ -39,7 +41,11 @@ pub unique type Parser<T: Token, N: Owned> {
   // This is set when a token is accepted or skipped beyond the limit, and not when a marker is
   // opened there, so that a token which the grammar has just looked at is still there after `open`.
   is_too_deep: Bool = false,
+
+  // The indexes of tokens that have kept a group from being skipped whole. They only save time.
+  obstacles: List<Size> = [],
 }
+  claim @groups.fits(@tokens.size)
   claim @reporter.reach() <= @builder.position <= @tokens.size
   claim every fault in tree.faults(@builder.pending) {
     diagnostics.covers(@reporter.diagnostics, fault)
@@ -52,6 +58,7 @@ pub unique type Parser<T: Token, N: Owned> {
   claim every pub method {
     identical(@tokens, old @tokens) and @position() >= (old self).position()
   }
+  claim every method { identical(@groups, old @groups) }
 
   // No call puts a token in an error node if a construct that was open had declared its kind.
   claim every method {
@@ -79,13 +86,25 @@ pub data Parsed<K: Owned, N: Owned> { root: Node<K, N>, diagnostics: List<Diagno
 // `depth_limit` keeps deep input from overflowing the stack. If a token is accepted while more
 // markers and lists than that are open, it's reported as too deep, and the input then seems to have
 // ended until the grammar is back within the limit. Skipping a token there hides the input too.
-pub fn Parser.new(tokens: [T], depth_limit: Size = default_depth_limit) -> Parser<T, N> {
+//
+// Each of `pairs` is an opening and a closing bracket. Recovery skips a group that they enclose as
+// a whole, unless there's an ordinary resuming point in it. No kind can be used twice.
+pub fn Parser.new(
+  tokens: [T],
+  depth_limit: Size = default_depth_limit,
+  pairs: [(T.Kind, T.Kind)] = [],
+) -> Parser<T, N> {
   claim identical(result.tokens, tokens) and result.position() == 0
   claim result.declarations().size == 0 and result.depth_limit == depth_limit
   claim result.has_no_errors()
+  claim every index in 0..tokens.size {
+    result.group_last(index) == group_last(tokens, pairs, index)
+  }
 
+  if groups.repeats_a_kind(pairs) { panic("a kind of token is used twice in the pairs") }
   Parser {
     tokens,
+    groups: Groups.of(tokens, pairs),
     builder: Builder.new(),
     reporter: Reporter.new(),
     nesting: Nesting.new(),
@@ -245,6 +264,16 @@ pub spec fn Parser.is_declared_at(self, index: Int) -> Bool {
   0 <= index < @tokens.size and @declarations().any(kinds => kinds.has(@tokens[index].kind()))
 }
 
+// The closing bracket of the group that opens at `index`, or `index` if none opens there.
+pub spec fn Parser.group_last(self, index: Int) -> Int {
+  if 0 <= index < @tokens.size { @groups.last(index) } else { index }
+}
+
+// Whether this token is inside, or closes, a group that opens at or after `from`.
+pub spec fn Parser.is_in_group_from(self, from: Int, index: Int) -> Bool {
+  any opening in from..index { index <= @group_last(opening) }
+}
+
 // The indexes of the tokens that recovery has put in error nodes so far.
 pub spec fn Parser.skipped(self) -> [Int] { tree.skipped(@builder.pending) }
 
@@ -253,6 +282,7 @@ pub spec fn Parser.skipped(self) -> [Int] { tree.skipped(@builder.pending) }
 // function that does so by the parser's own calls also heeds the depth limit and keeps diagnostics.
 pub spec fn Parser.continues(self, before: Parser<T, N>) -> Bool {
   identical(@tokens, before.tokens)
+    and identical(@groups, before.groups)
     and @depth_limit == before.depth_limit
     and @position() >= before.position()
     and @declarations() == before.declarations()
@@ -263,8 +293,18 @@ pub spec fn Parser.continues(self, before: Parser<T, N>) -> Bool {
     }
 }
 
-// No token of these kinds has been put in an error node since `before`.
+// No token of these kinds has been put in an error node since `before`, except as part of a group
+// that has opened since then.
 pub spec fn Parser.has_not_skipped(self, kinds: [T.Kind], before: Parser<T, N>) -> Bool {
+  every index, token in @tokens {
+    if kinds.has(token.kind()) and @skipped().has(index) {
+      before.skipped().has(index) or before.is_in_group_from(before.position(), index)
+    }
+  }
+}
+
+// No token of these kinds has been put in an error node since `before`, even in a group.
+pub spec fn Parser.has_skipped_none(self, kinds: [T.Kind], before: Parser<T, N>) -> Bool {
   every index, token in @tokens {
     if kinds.has(token.kind()) and @skipped().has(index) { before.skipped().has(index) }
   }

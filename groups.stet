@@ -28,6 +28,17 @@ internal fn Groups.innermost(self, index: Size) -> Int {
   @innermosts.get(index) else -1
 }
 
+internal fn repeats_a_kind<K: Equal>(pairs: [(K, K)]) -> Bool {
+  for index, (opening, closing) in pairs {
+    earlier = pairs[..index]
+    if opening == closing or is_bracket(opening, earlier) or is_bracket(closing, earlier) {
+      return true
+    }
+  }
+
+  false
+}
+
 fn find_lasts<T: Token>(tokens: [T], pairs: [(T.Kind, T.Kind)]) -> List<Size> {
   claim result.size == tokens.size and are_nested(result)
   claim every index, last in result { last == group_last(tokens, pairs, index) }

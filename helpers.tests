@@ -18,9 +18,10 @@ pub fn parsed(
   source: Str,
   grammar: fn(edit LetterParser),
   depth_limit: Size = default_depth_limit,
+  pairs: [(Char, Char)] = [],
 ) -> Text {
   tokens = letters(source)
-  var parser = LetterParser.new(tokens, depth_limit)
+  var parser = LetterParser.new(tokens, depth_limit, pairs)
   grammar(edit parser)
   result = parser.finish("root")
   var text = result.root.outline(index => "{tokens[index].character}")

@@ -38,8 +38,8 @@ pub fn Parser.list(edit self, shape: ListShape<T.Kind>, parse_item: fn(edit Pars
   claim @continues(old self)
 
   // Neither the list nor its items skip the list's own resuming points.
-  claim @has_not_skipped(shape.until, old self) and @has_not_skipped(shape.resume_at, old self)
-  claim if shape.separator is some(separator) { @has_not_skipped([separator], old self) }
+  claim @has_skipped_none(shape.until, old self) and @has_skipped_none(shape.resume_at, old self)
+  claim if shape.separator is some(separator) { @has_skipped_none([separator], old self) }
 
   // It stops only at the end or at a resuming point, unless it has reported going too deep.
   claim @position() == @tokens.size
@@ -205,7 +205,7 @@ fn Parser.skip_to_list_part(edit self, shape: ListShape<T.Kind>, progress: ListP
 
   // If an item consumed nothing, its first token is unexpected too.
   is_stalled = @position() < progress.next_item_from
-  from = if is_stalled and @can_skip(@position()) { @position() + 1 } else { @position() }
+  from = if is_stalled and @can_skip(@position()) { @step_over(@position()) } else { @position() }
   end = @next_stop(from, shape.starts, [])
   if end == @position() { return }
 

@@ -34,6 +34,7 @@ type Rule =
   | list(Shape, List<Rule>)
 
 type Log = List<Text>
+type Pairs = List<(Kind, Kind)>
 
 fn letter(kind: Kind) -> Char { kind.name.char_list()[0] }
 
@@ -104,6 +105,7 @@ fn run(edit parser: LetterParser, rules: [Rule], edit log: Log) {
 // `levels_left` is negative beyond the depth limit.
 type Model {
   input: List<Kind>,
+  pairs: Pairs,
   depth_limit: Size,
   levels_left: Int,
   at: Size = 0,
@@ -156,15 +158,31 @@ fn Model.miss(edit self, what: Str) {
   @outline.add(" <missing {what}>")
 }
 
-// Skips tokens until one of `stops`. The first one is skipped unless it's one of `first_stops`.
-fn Model.skip(edit self, what: Str, first_stops: [Kind], stops: [Kind]) {
-  if @at == @input.size or first_stops.has(@input[@at]) { return }
+// Returns the closing bracket of the group that opens here, if one does.
+fn Model.closing(self, opening: Size) -> Size? {
+  (_, closer) = try @pairs.first_where(pair => pair.0 == @input[opening])
+  var at = opening + 1
+  while @input.get(at) is some(kind) {
+    if kind == closer { return at }
+    is_bracket = @pairs.any(pair => pair.0 == kind or pair.1 == kind)
+    at = 1 + if is_bracket { try @closing(at) } else { at }
+  }
+
+  none
+}
+
+// Skips tokens until a resuming point or one of `stops`. For the first token, `first_stops` are
+// used in their place.
+fn Model.skip(edit self, what: Str, first_stops: [Kind], stops: [Kind], resume: [Kind]) {
+  if @at == @input.size or (first_stops + resume).has(@input[@at]) { return }
   @complain("expected {what}")
   @outline.add(" <error")
   loop {
-    @outline.add(" {@input[@at].name}")
-    @at += 1
-    if @at == @input.size or stops.has(@input[@at]) { break }
+    group = copy @input[@at..(@closing(@at) else @at) + 1]
+    skipped = if group.any(kind => resume.has(kind)) { group[..1] } else { group[..] }
+    for kind in skipped { @outline.add(" {kind.name}") }
+    @at += skipped.size
+    if @at == @input.size or (stops + resume).has(@input[@at]) { break }
   }
 
   @outline.add(">")
@@ -172,8 +190,8 @@ fn Model.skip(edit self, what: Str, first_stops: [Kind], stops: [Kind]) {
   if @levels_left < 0 { @is_cut_off = true }
 }
 
-fn Model.want(edit self, what: Str, kinds: [Kind], resume: [Kind]) {
-  @skip(what, kinds + resume, kinds + resume)
+fn Model.want(edit self, what: Str, kinds: [Kind], follow: [Kind], resume: [Kind]) {
+  @skip(what, kinds + follow, kinds + follow, resume)
   @log.push("{@sees(kinds)}")
   if @sees(kinds) { @accept() } else { @miss(what) }
 }
@@ -197,9 +215,9 @@ fn Model.list(edit self, shape: Shape, item: [Rule], outer: [Kind]) {
   loop {
     due = if is_after_item { shape.separator } else { none }
     if tried_at.has(@at) {
-      @skip("item", resume, resume + starts)
+      @skip("item", [], starts, resume)
     } else {
-      @skip(due?.name else "item", resume + starts, resume + starts)
+      @skip(due?.name else "item", starts, starts, resume)
     }
 
     if @sees(shape.until) { break }
@@ -236,8 +254,8 @@ fn Model.run(edit self, rules: [Rule], resume: [Kind]) {
         @accept()
         @accept()
       }
-      :expect_token(kind, follow) => @want(kind.name, [kind], resume + follow)
-      :expect_start(starts, follow) => @want("start", starts, resume + follow)
+      :expect_token(kind, follow) => @want(kind.name, [kind], follow, resume)
+      :expect_start(starts, follow) => @want("start", starts, follow, resume)
       :report => @complain("wrong")
       :node(construct) => @chain([], [construct], resume)
       :chain(first, constructs) => @chain(first, constructs, resume)
@@ -248,15 +266,22 @@ fn Model.run(edit self, rules: [Rule], resume: [Kind]) {
   }
 }
 
-fn expect_agreement(input: [Kind], rules: [Rule], depth_limit: Size = default_depth_limit) {
-  var model = Model { input, depth_limit, levels_left: depth_limit }
+fn expect_agreement(
+  input: [Kind],
+  rules: [Rule],
+  depth_limit: Size = default_depth_limit,
+  pairs: Pairs = [],
+) {
+  var model = Model { input, pairs, depth_limit, levels_left: depth_limit }
   model.run(rules, [])
-  model.skip("the end of the input", [], [])
+  model.skip("the end of the input", [], [], [])
   errors = model.errors.map(((start, end, message)) => " | {start}..{end} {message}").join("")
 
   source = input.map(kind => kind.name).join("")
   var log = Log()
-  outline = parsed(source, (edit parser) => run(edit parser, rules, edit log), depth_limit)
+  brackets = pairs.map(((opening, closing)) => (letter(opening), letter(closing)))
+  outline =
+    parsed(source, (edit parser) => run(edit parser, rules, edit log), depth_limit, brackets)
   expect outline == "(root{model.outline}){errors}"
   expect log == model.log
 }
@@ -289,4 +314,44 @@ test "any list gives the model's tree and errors at a low depth limit" (
   item: List<Rule>,
 ) {
   for depth_limit in 0..3 { expect_agreement(input, [:list(shape, item)], depth_limit) }
+}
+
+// Input in which brackets often pair up, though a token by itself may be a bracket too.
+type Piece = token(Kind) | plain | in_a_b(List<Piece>) | in_c_d(List<Piece>)
+
+fn kinds_of(pieces: [Piece]) -> List<Kind> {
+  pieces.flat_map(piece => match piece {
+    :token(kind) => just(kind)
+    :plain => just(:e)
+    :in_a_b(inside) => just(:a) + kinds_of(inside) + just(:b)
+    :in_c_d(inside) => just(:c) + kinds_of(inside) + just(:d)
+  })
+}
+
+// Runs the rules from each of the first few tokens, so that they often begin inside a group.
+fn expect_agreement_with_pairs(pieces: [Piece], rules: [Rule]) {
+  input = kinds_of(pieces)
+  for steps in 0..3 {
+    all_rules = List<Rule>.filled(steps, :advance_two) + rules
+    expect_agreement(input, all_rules, pairs: [(:a, :b)])
+    expect_agreement(input, all_rules, pairs: [(:a, :b), (:c, :d)])
+    expect_agreement(input, all_rules, depth_limit: steps, pairs: [(:c, :d)])
+  }
+}
+
+test "any grammar gives the model's tree and errors, with pairs" (
+  pieces: [Piece; 6],
+  rules: List<Rule>,
+) {
+  expect_agreement_with_pairs(pieces, rules)
+}
+
+test "any list inside a construct gives the model's tree and errors, with pairs" (
+  pieces: [Piece; 6],
+  construct: Construct,
+  shape: Shape,
+  item: List<Rule>,
+) {
+  inside = construct.inside + [:list(shape, item)]
+  expect_agreement_with_pairs(pieces, [:node(Construct { ..construct, inside })])
 }

@@ -6,7 +6,8 @@ part of descent
 //
 // On a mismatch, it gathers unexpected tokens into an error node until it reaches that kind, one of
 // `followed_by`, a resuming point or the end. Unless it found the token, it then records it as
-// missing.
+// missing. It doesn't look inside a group of brackets, unless that holds an ordinary resuming
+// point.
 pub fn Parser.expect_token(edit self, kind: T.Kind, followed_by: [T.Kind] = []) -> ignorable Bool {
   claim never panics
 
@@ -67,31 +68,65 @@ fn Parser.recover(
 ) -> Bool {
   claim @has_not_skipped(wanted, old self) and @has_not_skipped(followed_by, old self)
 
-  @skip_to(@next_stop(@position(), wanted, followed_by), expected)
+  end = @next_stop(@position(), wanted, followed_by)
+  @skip_to(end, expected)
   if @is_at_any(wanted) { return true }
   @record_missing(expected)
   false
 }
 
-// Returns the first position at or after `from` that recovery mustn't skip.
-fn Parser.next_stop(self, from: Size, wanted: [T.Kind], followed_by: [T.Kind]) -> Size {
+// Returns the first position at or after `from` at which recovery has to stop.
+fn Parser.next_stop(edit self, from: Size, wanted: [T.Kind], followed_by: [T.Kind]) -> Size {
   proved require from <= @tokens.size
   claim from <= result <= @tokens.size
   claim every index in from..result { not @is_declared_at(index) }
+  claim @splits_no_group(from, result)
+
+  // It passes one of these only inside a group that it skips whole.
   claim every index in from..result {
-    not wanted.has(@tokens[index].kind()) and not followed_by.has(@tokens[index].kind())
+    if wanted.has(@tokens[index].kind()) or followed_by.has(@tokens[index].kind()) {
+      any opening in from..index { index <= @group_last(opening) < result }
+    }
   }
 
   claim result == @tokens.size
     or @is_declared_at(result)
     or (wanted + followed_by).has(@tokens[result].kind())
 
-  for index in from..@tokens.size {
+  var index = from
+  while index < @tokens.size {
     kind = @tokens[index].kind()
-    if wanted.has(kind) or followed_by.has(kind) or @nesting.resumes_at(kind) { return index }
+    if wanted.has(kind) or followed_by.has(kind) or @nesting.resumes_at(kind) { break }
+    index = @step_over(index)
   }
 
-  @tokens.size
+  index
+}
+
+// Returns the position after this token, or after its whole group if it opens one that holds no
+// resuming point.
+fn Parser.step_over(edit self, index: Size) -> Size {
+  last = @groups.last(index)
+  if last == index or @has_obstacle(index, last) { index + 1 } else { last + 1 }
+}
+
+// Whether the group with these brackets holds a resuming point.
+fn Parser.has_obstacle(edit self, opening: Size, closing: Size) -> Bool {
+  // Each of many nested groups would search as far as the same token, so what's found is kept until
+  // it's passed. That's at most one token of each kind, and no token is searched twice for a kind.
+  @obstacles.retain(index => index > opening)
+  if @obstacles.any(index => index <= closing and @nesting.resumes_at(@tokens[index].kind())) {
+    return true
+  }
+
+  for index in opening + 1..=closing {
+    if @nesting.resumes_at(@tokens[index].kind()) {
+      @obstacles.push(index)
+      return true
+    }
+  }
+
+  false
 }
 
 fn Parser.can_skip(self, index: Size) -> Bool {
@@ -102,6 +137,7 @@ fn Parser.can_skip(self, index: Size) -> Bool {
 fn Parser.skip_to(edit self, end: Size, take expected: Expected<T.Kind>) {
   proved require @position() <= end <= @tokens.size
   proved require every index in @position()..end { not @is_declared_at(index) }
+  proved require @splits_no_group(@position(), end)
 
   if end == @position() { return }
   @reporter.report(Span { start: @position(), end }, :expected(expected))
@@ -114,6 +150,14 @@ fn Parser.record_missing(edit self, take expected: Expected<T.Kind>) {
 
   @reporter.report(Span { start: @position(), end: @position() }, :expected(expected))
   @builder.add_missing(expected)
+}
+
+// Each group that opens among these tokens closes among them, unless it holds a resuming point.
+spec fn Parser.splits_no_group(self, from: Int, end: Int) -> Bool {
+  every opening in from..end {
+    @group_last(opening) < end
+      or any index in opening + 1..=@group_last(opening) { @is_declared_at(index) }
+  }
 }
 
 // Something has just been recorded as missing, at a token that recovery mustn't skip or at the end.

@@ -1,0 +1,86 @@
+// Recovery in a language whose pairs are ( ) and [ ].
+import sim
+import tasks
+import ./descent { ListShape }
+import ./helpers { LetterParser, parsed }
+
+const pairs: List<(Char, Char)> = [('(', ')'), ('[', ']')]
+
+// Wants an x, which = may follow, and then accepts whatever is left.
+fn want_x(source: Str, resume_at: [Char] = [';']) -> Text {
+  parsed(source, (edit parser) => {
+    marker = parser.open(resume_at)
+    parser.expect_token('x', followed_by: ['='])
+    parser.abandon(marker)
+    while not parser.is_at_end() { parser.advance() }
+  }, pairs: pairs)
+}
+
+test "a group is skipped whole, with the wanted token and one that may follow" {
+  expect want_x("(x[=])?x") == "(root <error ( x [ = ] ) ?> x) | 0..7 expected x"
+}
+
+test "a bracket in no group is like any other token" {
+  expect want_x("(x") == "(root <error (> x) | 0..1 expected x"
+  expect want_x("([x)]") == "(root <error ( [> x ) ]) | 0..2 expected x"
+  expect want_x("((x)x") == "(root <error ( ( x )> x) | 0..4 expected x"
+}
+
+test "only the opening bracket is skipped if the group holds an ordinary resuming point" {
+  expect want_x("([x]x[;])") == "(root <error ( [ x ]> x [ ; ] )) | 0..4 expected x"
+  expect want_x("([x])x", [')']) == "(root <error ( [ x ]> <missing x> ) x) | 0..4 expected x"
+}
+
+test "recovery stops at an opening bracket that's wanted, may follow or is a resuming point" {
+  expect want_x("?()x", ['(']) == "(root <error ?> <missing x> ( ) x) | 0..1 expected x"
+  outline = parsed("?[]?()", (edit parser) => {
+    parser.expect_token('x', followed_by: ['['])
+    parser.expect_token('(')
+    parser.expect_token(')')
+  }, pairs: pairs)
+
+  expect outline == "(root <error ?> <missing x> <error [ ] ?> ( )) | 0..4 expected x"
+}
+
+test "a token stops keeping groups from being skipped when its construct ends" {
+  outline = parsed("(x(x;)x)", (edit parser) => {
+    marker = parser.open(resume_at: [';'])
+    parser.expect_token('x')
+    parser.abandon(marker)
+    parser.expect_token('x')
+    parser.advance()
+  }, pairs: pairs)
+
+  expect outline == "(root <error (> x <error ( x ; )> x )) | 0..1 expected x | 2..6 expected x"
+}
+
+const items = ListShape<Char> { description: "an item", starts: ['a', '('], until: [] }
+
+fn only_a(edit parser: LetterParser) { _ = parser.eat('a') }
+
+test "a list skips a group that holds an item, and one that its item function leaves" {
+  source = each("[a]a", "(a)a")
+  expect parsed(source, (edit parser) => parser.list(items, only_a), pairs: pairs)
+    == "(root <error {source[..1]} a {source[2..3]}> a) | 0..3 expected an item"
+}
+
+test "brackets that are skipped don't count towards the depth limit" {
+  outline = parsed("[[[a]]]a", (edit parser) => parser.list(items, only_a), 1, pairs)
+  expect outline == "(root <error [ [ [ a ] ] ]> a) | 0..7 expected an item"
+}
+
+fn is_refused(source: Str, brackets: [(Char, Char)]) -> Bool {
+  sim.allow_panics(1)
+  _ = tasks.isolated(() => parsed(source, only_a, pairs: brackets)) catch _ { return true }
+  false
+}
+
+test "using a kind twice in the pairs is a bug in the grammar, on any input" {
+  source = each("", "a", "(a)")
+  expect not is_refused(source, pairs)
+  expect is_refused(source, [('|', '|')])
+  expect is_refused(
+    source,
+    pairs + [each(('(', '>'), (')', '>'), ('<', '('), ('<', ']'), ('[', ']'))],
+  )
+}
