@@ -54,6 +54,50 @@ test "a token stops keeping groups from being skipped when its construct ends" {
   expect outline == "(root <error (> x <error ( x ; )> x )) | 0..1 expected x | 2..6 expected x"
 }
 
+// Accepts some tokens, declares ; and ) as local, accepts some more, and then wants an x.
+fn want_x_locally(source: Str, before: Size, after: Size) -> Text {
+  parsed(source, (edit parser) => {
+    start = parser.checkpoint()
+    for _ in 0..before { parser.advance() }
+    marker = parser.open_at(start, resume_locally_at: [';', ')'])
+    for _ in 0..after { parser.advance() }
+    parser.expect_token('x')
+    parser.abandon(marker)
+    while not parser.is_at_end() { parser.advance() }
+  }, pairs: pairs)
+}
+
+test "a local resuming point is skipped with a group, and stops recovery after it" {
+  expect want_x_locally("(;);x", 0, 0) == "(root <error ( ; )> <missing x> ; x) | 0..3 expected x"
+}
+
+test "a local resuming point holds in a group only if that had opened when it was declared" {
+  expect want_x_locally("(;x)", 0, 1) == "(root ( <error ;> x )) | 1..2 expected x"
+  expect want_x_locally("(;x)", 1, 0) == "(root ( <missing x> ; x )) | 1..1 expected x"
+}
+
+test "a local resuming point holds at a closing bracket, and after a bracket in no group" {
+  expect want_x_locally("(;)x", 0, 1) == "(root ( <error ;> <missing x> ) x) | 1..2 expected x"
+  expect want_x_locally("(;x", 0, 1) == "(root ( <missing x> ; x) | 1..1 expected x"
+}
+
+test "each declaration of a kind is judged separately" {
+  outline = parsed("(;x);", (edit parser) => {
+    outer = parser.open(resume_locally_at: [';'])
+    parser.advance()
+    inner = parser.open(resume_locally_at: [';'])
+    parser.expect_token('x')
+    parser.abandon(inner)
+    parser.expect_token('x')
+    parser.expect_token('x')
+    parser.abandon(outer)
+    parser.advance()
+  }, pairs: pairs)
+
+  expect outline
+    == "(root ( <missing x> <error ;> x <error )> <missing x> ;) | 1..2 expected x | 3..4 expected x"
+}
+
 const items = ListShape<Char> { description: "an item", starts: ['a', '('], until: [] }
 
 fn only_a(edit parser: LetterParser) { _ = parser.eat('a') }

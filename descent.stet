@@ -12,6 +12,8 @@ import ./groups { Groups, group_last }
 import ./nesting { Nesting }
 import ./tree { Builder }
 
+pub type LocalDeclaration<K> = nesting.LocalDeclaration<K>
+
 pub type Span = tree.Span
 pub type Element<K: Owned, N: Owned> = tree.Element<K, N>
 pub type Node<K: Owned, N: Owned> = tree.Node<K, N>
@@ -47,6 +49,7 @@ pub unique type Parser<T: Token, N: Owned> {
 }
   claim @groups.fits(@tokens.size)
   claim @reporter.reach() <= @builder.position <= @tokens.size
+  claim every declared in @local_declarations() { declared.position <= @builder.position }
   claim every fault in tree.faults(@builder.pending) {
     diagnostics.covers(@reporter.diagnostics, fault)
   }
@@ -60,10 +63,11 @@ pub unique type Parser<T: Token, N: Owned> {
   }
   claim every method { identical(@groups, old @groups) }
 
-  // No call puts a token in an error node if a construct that was open had declared its kind.
+  // No call puts an open construct's resuming point in an error node, except a local one as part of
+  // a group that was still ahead.
   claim every method {
     every index in @skipped() {
-      (old self).skipped().has(index) or not (old self).is_declared_at(index)
+      (old self).skipped().has(index) or (old self).may_skip(index)
     }
   }
 
@@ -170,11 +174,18 @@ pub fn Parser.eat(edit self, kind: T.Kind) -> Bool {
 
 // Begins a node at the next token. Until the marker is closed or abandoned, recovery won't skip a
 // token of a kind in `resume_at`, however deep inside this construct it happens.
-pub fn Parser.open(edit self, resume_at: [T.Kind] = []) -> Marker {
-  claim @declarations() == (old self).declarations() + [resume_at]
+//
+// Those in `resume_locally_at` are resuming points too, but not between the brackets of a group
+// that opens at the next token or later, and they don't keep a group from being skipped whole.
+pub fn Parser.open(
+  edit self,
+  resume_at: [T.Kind] = [],
+  resume_locally_at: [T.Kind] = [],
+) -> Marker {
+  claim @has_entered(resume_at, resume_locally_at, old self)
   claim @position() == (old self).position() and @has_same_errors(old self)
 
-  @open_at(@checkpoint(), resume_at)
+  @open_at(@checkpoint(), resume_at, resume_locally_at)
 }
 
 // Remembers the place before the next token, for `open_at`. You don't have to use it.
@@ -189,12 +200,17 @@ pub fn Parser.checkpoint(self) -> Checkpoint {
 // Like `open`, but the node also holds all that was parsed since the checkpoint, as a binary
 // expression holds its left operand. A checkpoint can be used many times, as long as the same
 // markers are open as when it was taken, and no node has since been closed across it.
-pub fn Parser.open_at(edit self, checkpoint: Checkpoint, resume_at: [T.Kind] = []) -> Marker {
-  claim @declarations() == (old self).declarations() + [resume_at]
+pub fn Parser.open_at(
+  edit self,
+  checkpoint: Checkpoint,
+  resume_at: [T.Kind] = [],
+  resume_locally_at: [T.Kind] = [],
+) -> Marker {
+  claim @has_entered(resume_at, resume_locally_at, old self)
   claim @position() == (old self).position() and @has_same_errors(old self)
 
   if not @is_among_children(checkpoint) { panic("the checkpoint isn't in the innermost node") }
-  @nesting.enter(checkpoint.child, resume_at)
+  @nesting.enter(checkpoint.child, resume_at, resume_locally_at, @position())
   Marker { depth: @nesting.depth() }
 }
 
@@ -207,6 +223,7 @@ fn Parser.is_among_children(self, checkpoint: Checkpoint) -> Bool {
 // Ends the innermost node, which holds all that was parsed since it was opened.
 pub fn Parser.close(edit self, take marker: Marker, take kind: N) {
   claim @declarations() == all_but_last((old self).declarations())
+  claim @local_declarations() == all_but_last((old self).local_declarations())
   claim @position() == (old self).position() and @has_same_errors(old self)
 
   first_child = @end_construct(marker)
@@ -216,6 +233,7 @@ pub fn Parser.close(edit self, take marker: Marker, take kind: N) {
 // Drops the innermost marker without making a node. What was parsed goes to the enclosing node.
 pub fn Parser.abandon(edit self, take marker: Marker) {
   claim @declarations() == all_but_last((old self).declarations())
+  claim @local_declarations() == all_but_last((old self).local_declarations())
   claim @position() == (old self).position() and @has_same_errors(old self)
 
   _ = @end_construct(marker)
@@ -256,12 +274,43 @@ pub fn Parser.finish(take self, take kind: N) -> Parsed<T.Kind, N> {
   Parsed { root: builder.finish(kind), diagnostics: reporter.finish() }
 }
 
-// The resuming points of each open construct, from the outermost to the innermost.
+// The ordinary resuming points of each open construct, from the outermost to the innermost.
 pub spec fn Parser.declarations(self) -> [[T.Kind]] { @nesting.declarations }
 
-// Whether an open construct has declared the token at this index as a resuming point.
-pub spec fn Parser.is_declared_at(self, index: Int) -> Bool {
+// The local ones, in the same order.
+pub spec fn Parser.local_declarations(self) -> [LocalDeclaration<T.Kind>] {
+  @nesting.local_declarations
+}
+
+// One more construct is open than `before`, and it has declared these.
+pub spec fn Parser.has_entered(
+  self,
+  ordinary: [T.Kind],
+  local: [T.Kind],
+  before: Parser<T, N>,
+) -> Bool {
+  @declarations() == before.declarations() + [ordinary]
+    and @local_declarations()
+      == before.local_declarations() + [LocalDeclaration { kinds: local, position: @position() }]
+}
+
+// Whether the token at this index is an ordinary resuming point of an open construct.
+pub spec fn Parser.is_ordinary_at(self, index: Int) -> Bool {
   0 <= index < @tokens.size and @declarations().any(kinds => kinds.has(@tokens[index].kind()))
+}
+
+// Whether it's an ordinary resuming point, or a local one that holds there.
+pub spec fn Parser.is_declared_at(self, index: Int) -> Bool {
+  0 <= index < @tokens.size
+    and (@is_ordinary_at(index)
+      or nesting.holds_in(@local_declarations(), @tokens[index].kind(), @groups.innermost(index)))
+}
+
+// An ordinary resuming point is never skipped, and a local one only with a group that's still
+// ahead.
+pub spec fn Parser.may_skip(self, index: Int) -> Bool {
+  not @is_ordinary_at(index)
+    and (not @is_declared_at(index) or @is_in_group_from(@position(), index))
 }
 
 // The closing bracket of the group that opens at `index`, or `index` if none opens there.
@@ -286,11 +335,10 @@ pub spec fn Parser.continues(self, before: Parser<T, N>) -> Bool {
     and @depth_limit == before.depth_limit
     and @position() >= before.position()
     and @declarations() == before.declarations()
+    and @local_declarations() == before.local_declarations()
     and @heeds_depth_limit(before)
     and diagnostics.covers_all(@reporter.diagnostics, before.reporter.diagnostics)
-    and every index in @skipped() {
-      before.skipped().has(index) or not before.is_declared_at(index)
-    }
+    and every index in @skipped() { before.skipped().has(index) or before.may_skip(index) }
 }
 
 // No token of these kinds has been put in an error node since `before`, except as part of a group
@@ -345,4 +393,4 @@ pub spec fn Parser.has_same_errors(self, other: Parser<T, N>) -> Bool {
     and tree.faults(@builder.pending) == tree.faults(other.builder.pending)
 }
 
-spec fn all_but_last<K: Exact>(lists: [[K]]) -> [[K]] { lists[..max(lists.size - 1, 0)] }
+spec fn all_but_last<Item: Exact>(items: [Item]) -> [Item] { items[..max(items.size - 1, 0)] }

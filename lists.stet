@@ -225,7 +225,7 @@ fn Parser.next_list_part(self, shape: ListShape<T.Kind>, progress: ListProgress)
   if is_separator and progress.previous == :item { return :separator }
 
   // Correct input can have such a token after the list, so no separator is missing before it.
-  is_left_to_enclosing = @nesting.resumes_at(kind) and not shape.resume_at.has(kind)
+  is_left_to_enclosing = @resumes_at(@position()) and not shape.resume_at.has(kind)
   if is_left_to_enclosing and shape.separator_due(progress) is not none { return :nothing }
 
   if is_item { :item } else if is_separator { :separator } else { :nothing }

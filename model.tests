@@ -19,7 +19,12 @@ data Shape {
 }
 
 // What's parsed between a marker's opening and its end.
-data Construct { resume_at: Kinds, inside: List<Rule>, is_abandoned: Bool }
+data Construct {
+  resume_at: Kinds,
+  resume_locally_at: Kinds,
+  inside: List<Rule>,
+  is_abandoned: Bool,
+}
 
 // `chain` takes a checkpoint, runs its rules, and then opens each construct at that checkpoint.
 // `advance_two` looks ahead only once, so it can accept a token after going past the depth limit.
@@ -71,14 +76,19 @@ fn run(edit parser: LetterParser, rules: [Rule], edit log: Log) {
       }
       :report => parser.report("wrong")
       :node(construct) => {
-        marker = parser.open(construct.resume_at.map(letter))
+        marker =
+          parser.open(construct.resume_at.map(letter), construct.resume_locally_at.map(letter))
         run_inside(edit parser, marker, construct, edit log)
       }
       :chain(first, constructs) => {
         start = parser.checkpoint()
         run(edit parser, first, edit log)
         for construct in constructs {
-          marker = parser.open_at(start, construct.resume_at.map(letter))
+          marker = parser.open_at(
+            start,
+            construct.resume_at.map(letter),
+            construct.resume_locally_at.map(letter),
+          )
           run_inside(edit parser, marker, construct, edit log)
         }
       }
@@ -99,6 +109,13 @@ fn run(edit parser: LetterParser, rules: [Rule], edit log: Log) {
 
     log.push(view(parser))
   }
+}
+
+// Every open declaration. Each local one has the position at which it was made.
+data Resume { ordinary: List<Kind> = [], local: List<(Kind, Size)> = [] }
+
+fn Resume.plus(self, ordinary: [Kind], local: [Kind], at: Size) -> Resume {
+  Resume { ordinary: @ordinary + ordinary, local: @local + local.map(kind => (kind, at)) }
 }
 
 // The model writes the outline as it goes, and passes the resuming points down as an argument.
@@ -171,18 +188,33 @@ fn Model.closing(self, opening: Size) -> Size? {
   none
 }
 
+// The kinds that are resuming points at the next token.
+fn Model.resuming(self, resume: Resume) -> List<Kind> {
+  var kinds = copy resume.ordinary
+  for (kind, declared_at) in resume.local {
+    var holds = true
+    for opening in declared_at..@at {
+      if @closing(opening) is some(closing) and @at < closing { holds = false }
+    }
+
+    if holds { kinds.push(kind) }
+  }
+
+  kinds
+}
+
 // Skips tokens until a resuming point or one of `stops`. For the first token, `first_stops` are
 // used in their place.
-fn Model.skip(edit self, what: Str, first_stops: [Kind], stops: [Kind], resume: [Kind]) {
-  if @at == @input.size or (first_stops + resume).has(@input[@at]) { return }
+fn Model.skip(edit self, what: Str, first_stops: [Kind], stops: [Kind], resume: Resume) {
+  if @at == @input.size or (first_stops + @resuming(resume)).has(@input[@at]) { return }
   @complain("expected {what}")
   @outline.add(" <error")
   loop {
     group = copy @input[@at..(@closing(@at) else @at) + 1]
-    skipped = if group.any(kind => resume.has(kind)) { group[..1] } else { group[..] }
+    skipped = if group.any(kind => resume.ordinary.has(kind)) { group[..1] } else { group[..] }
     for kind in skipped { @outline.add(" {kind.name}") }
     @at += skipped.size
-    if @at == @input.size or (stops + resume).has(@input[@at]) { break }
+    if @at == @input.size or (stops + @resuming(resume)).has(@input[@at]) { break }
   }
 
   @outline.add(">")
@@ -190,25 +222,25 @@ fn Model.skip(edit self, what: Str, first_stops: [Kind], stops: [Kind], resume: 
   if @levels_left < 0 { @is_cut_off = true }
 }
 
-fn Model.want(edit self, what: Str, kinds: [Kind], follow: [Kind], resume: [Kind]) {
+fn Model.want(edit self, what: Str, kinds: [Kind], follow: [Kind], resume: Resume) {
   @skip(what, kinds + follow, kinds + follow, resume)
   @log.push("{@sees(kinds)}")
   if @sees(kinds) { @accept() } else { @miss(what) }
 }
 
-fn Model.chain(edit self, first: [Rule], constructs: [Construct], resume: [Kind]) {
+fn Model.chain(edit self, first: [Rule], constructs: [Construct], resume: Resume) {
   @outline.add(" (node".repeat(constructs.count(construct => not construct.is_abandoned)))
   @run(first, resume)
   for construct in constructs {
     @enter()
-    @run(construct.inside, resume + construct.resume_at)
+    @run(construct.inside, resume.plus(construct.resume_at, construct.resume_locally_at, @at))
     @leave()
     if not construct.is_abandoned { @outline.add(")") }
   }
 }
 
-fn Model.list(edit self, shape: Shape, item: [Rule], outer: [Kind]) {
-  resume = outer + shape.until + just(shape.separator) + shape.resume_at
+fn Model.list(edit self, shape: Shape, item: [Rule], outer: Resume) {
+  resume = outer.plus(shape.until + just(shape.separator) + shape.resume_at, [], @at)
   starts = shape.starts
   var needs_item = not shape.allows_empty, is_after_item = false, tried_at = Set<Size>()
   @enter()
@@ -223,7 +255,7 @@ fn Model.list(edit self, shape: Shape, item: [Rule], outer: [Kind]) {
     if @sees(shape.until) { break }
     if @sees(starts) and not tried_at.has(@at) and not @sees(just(due)) {
       if due is some(separator) {
-        if @sees(outer) and not @sees(shape.resume_at) { break }
+        if @sees(@resuming(outer)) and not @sees(shape.resume_at) { break }
         @miss(separator.name)
       }
 
@@ -243,7 +275,7 @@ fn Model.list(edit self, shape: Shape, item: [Rule], outer: [Kind]) {
   @leave()
 }
 
-fn Model.run(edit self, rules: [Rule], resume: [Kind]) {
+fn Model.run(edit self, rules: [Rule], resume: Resume) {
   for rule in rules {
     match rule {
       :eat(kind) => {
@@ -273,8 +305,8 @@ fn expect_agreement(
   pairs: Pairs = [],
 ) {
   var model = Model { input, pairs, depth_limit, levels_left: depth_limit }
-  model.run(rules, [])
-  model.skip("the end of the input", [], [], [])
+  model.run(rules, Resume {})
+  model.skip("the end of the input", [], [], Resume {})
   errors = model.errors.map(((start, end, message)) => " | {start}..{end} {message}").join("")
 
   source = input.map(kind => kind.name).join("")
@@ -293,10 +325,17 @@ test "any grammar gives the model's tree and errors" (input: List<Kind>, rules: 
 test "any list inside a construct gives the model's tree and errors" (
   input: [Kind; 12],
   resume_at: Kinds,
+  resume_locally_at: Kinds,
   shape: Shape,
   item: List<Rule>,
 ) {
-  construct = Construct { resume_at, inside: [:list(shape, item)], is_abandoned: false }
+  construct = Construct {
+    resume_at,
+    resume_locally_at,
+    inside: [:list(shape, item)],
+    is_abandoned: false,
+  }
+
   expect_agreement(input, [:node(construct)])
 }
 

@@ -1,19 +1,37 @@
 // The stack of constructs that are open, and the kinds of token at which they can resume.
 
-// `inherited` is how many resuming points there were before this construct added its own.
-type Construct { id: Size, first_child: Size, inherited: Size }
+// `inherited` is how many ordinary resuming points there were before this construct added its own.
+// `local_points` has the latest local declaration of each kind, by this construct or one around it.
+// That holds wherever an earlier one does, so the others needn't be looked at.
+type Construct<K: Owned> {
+  id: Size,
+  first_child: Size,
+  inherited: Size,
+  local_points: List<LocalPoint<K>>,
+}
+
+type LocalPoint<K: Owned> { kind: K, position: Size }
+
+// A construct's local resuming points, and the position of the token that was next when it began.
+pub spec data LocalDeclaration<K: Owned> { kinds: List<K>, position: Int }
 
 internal type Nesting<K: Equal + Copy + Owned> {
-  constructs: List<Construct> = [],
+  constructs: List<Construct<K>> = [],
   last_id: Size = 0,
 
-  // This has each kind once, so recovery takes no longer when the nesting is deep.
+  // The ordinary ones. This has each kind once, so recovery takes no longer when the nesting is
+  // deep.
   resuming_points: List<K> = [],
 
   // What each construct declared, from the outermost to the innermost.
   pub readonly declarations: ProofOnly<List<List<K>>> = proof_only([]),
+  pub readonly local_declarations: ProofOnly<List<LocalDeclaration<K>>> = proof_only([]),
 }
   claim @declarations.size == @constructs.size
+  claim @local_declarations.size == @constructs.size
+  claim every i, construct in @constructs {
+    stands_for(construct.local_points, @local_declarations[..i + 1])
+  }
   claim is_union(@resuming_points, @declarations)
   claim every i, construct in @constructs {
     construct.inherited <= @resuming_points.size
@@ -41,9 +59,35 @@ internal fn Nesting.resumes_at(self, kind: K) -> Bool {
   @resuming_points.has(kind)
 }
 
-internal fn Nesting.enter(edit self, first_child: Size, resume_at: [K]) {
+// Whether this kind is a local resuming point in the group that opens at `opening`, which is -1 for
+// a token that's in no group.
+internal fn Nesting.resumes_locally_at(self, kind: K, opening: Int) -> Bool {
+  claim result == holds_in(@local_declarations, kind, opening)
+
+  @local_points().any(point => point.kind == kind and opening < point.position)
+}
+
+fn Nesting.local_points(self) -> [LocalPoint<K>] {
+  if @constructs.last() is some(innermost) { innermost.local_points[..] } else { [] }
+}
+
+internal fn Nesting.enter(
+  edit self,
+  first_child: Size,
+  resume_at: [K],
+  resume_locally_at: [K],
+  position: Size,
+) {
+  proved require every declared in @local_declarations { declared.position <= position }
+
+  var local_points = @local_points().filter(point => not resume_locally_at.has(point.kind))
+  for kind in resume_locally_at { local_points.push(LocalPoint { kind, position }) }
+  @local_declarations =
+    proof_only(@local_declarations + [LocalDeclaration { kinds: resume_locally_at, position }])
+
   @last_id += 1
-  @constructs.push(Construct { id: @last_id, first_child, inherited: @resuming_points.size })
+  inherited = @resuming_points.size
+  @constructs.push(Construct { id: @last_id, first_child, inherited, local_points })
   for kind in resume_at { @resuming_points.push_unique(kind) }
   @declarations = proof_only(@declarations + [resume_at])
 }
@@ -53,7 +97,29 @@ internal fn Nesting.leave(edit self) -> Size {
   construct = @constructs.pop() else panic("each construct is left once")
   @resuming_points.truncate(construct.inherited)
   @declarations = proof_only(@declarations[..@constructs.size])
+  @local_declarations = proof_only(@local_declarations[..@constructs.size])
   construct.first_child
+}
+
+// Whether one of these declarations has this kind, and was made after `opening` had been passed.
+pub spec fn holds_in<K: Equal + Owned>(
+  declarations: [LocalDeclaration<K>],
+  kind: K,
+  opening: Int,
+) -> Bool {
+  declarations.any(declared => declared.kinds.has(kind) and opening < declared.position)
+}
+
+spec fn stands_for<K: Equal + Owned>(
+  points: [LocalPoint<K>],
+  declarations: [LocalDeclaration<K>],
+) -> Bool {
+  every kind: K {
+    every opening: Int {
+      points.any(point => point.kind == kind and opening < point.position)
+        == holds_in(declarations, kind, opening)
+    }
+  }
 }
 
 spec fn is_union<K: Equal + Owned>(points: [K], sets: [List<K>]) -> Bool {

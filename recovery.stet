@@ -79,12 +79,14 @@ fn Parser.recover(
 fn Parser.next_stop(edit self, from: Size, wanted: [T.Kind], followed_by: [T.Kind]) -> Size {
   proved require from <= @tokens.size
   claim from <= result <= @tokens.size
-  claim every index in from..result { not @is_declared_at(index) }
+  claim every index in from..result { not @is_ordinary_at(index) }
   claim @splits_no_group(from, result)
 
-  // It passes one of these only inside a group that it skips whole.
+  // It passes one of these, or a local resuming point, only inside a group that it skips whole.
   claim every index in from..result {
-    if wanted.has(@tokens[index].kind()) or followed_by.has(@tokens[index].kind()) {
+    if wanted.has(@tokens[index].kind())
+        or followed_by.has(@tokens[index].kind())
+        or @is_declared_at(index) {
       any opening in from..index { index <= @group_last(opening) < result }
     }
   }
@@ -96,7 +98,7 @@ fn Parser.next_stop(edit self, from: Size, wanted: [T.Kind], followed_by: [T.Kin
   var index = from
   while index < @tokens.size {
     kind = @tokens[index].kind()
-    if wanted.has(kind) or followed_by.has(kind) or @nesting.resumes_at(kind) { break }
+    if wanted.has(kind) or followed_by.has(kind) or @resumes_at(index) { break }
     index = @step_over(index)
   }
 
@@ -104,13 +106,13 @@ fn Parser.next_stop(edit self, from: Size, wanted: [T.Kind], followed_by: [T.Kin
 }
 
 // Returns the position after this token, or after its whole group if it opens one that holds no
-// resuming point.
+// ordinary resuming point.
 fn Parser.step_over(edit self, index: Size) -> Size {
   last = @groups.last(index)
   if last == index or @has_obstacle(index, last) { index + 1 } else { last + 1 }
 }
 
-// Whether the group with these brackets holds a resuming point.
+// Whether the group with these brackets holds an ordinary resuming point.
 fn Parser.has_obstacle(edit self, opening: Size, closing: Size) -> Bool {
   // Each of many nested groups would search as far as the same token, so what's found is kept until
   // it's passed. That's at most one token of each kind, and no token is searched twice for a kind.
@@ -129,14 +131,20 @@ fn Parser.has_obstacle(edit self, opening: Size, closing: Size) -> Bool {
   false
 }
 
-fn Parser.can_skip(self, index: Size) -> Bool {
-  @tokens.get(index) is some(token) and not @nesting.resumes_at(token.kind())
+// Whether the token at this index is a resuming point of either sort.
+fn Parser.resumes_at(self, index: Size) -> Bool {
+  claim result == @is_declared_at(index)
+
+  kind = @tokens.get(index)?.kind() else return false
+  @nesting.resumes_at(kind) or @nesting.resumes_locally_at(kind, @groups.innermost(index))
 }
+
+fn Parser.can_skip(self, index: Size) -> Bool { index < @tokens.size and not @resumes_at(index) }
 
 // Gathers the tokens before `end`, if there are any, into an error node.
 fn Parser.skip_to(edit self, end: Size, take expected: Expected<T.Kind>) {
   proved require @position() <= end <= @tokens.size
-  proved require every index in @position()..end { not @is_declared_at(index) }
+  proved require every index in @position()..end { @may_skip(index) }
   proved require @splits_no_group(@position(), end)
 
   if end == @position() { return }
@@ -152,11 +160,12 @@ fn Parser.record_missing(edit self, take expected: Expected<T.Kind>) {
   @builder.add_missing(expected)
 }
 
-// Each group that opens among these tokens closes among them, unless it holds a resuming point.
+// Each group that opens among these tokens closes among them, unless it holds an ordinary resuming
+// point.
 spec fn Parser.splits_no_group(self, from: Int, end: Int) -> Bool {
   every opening in from..end {
     @group_last(opening) < end
-      or any index in opening + 1..=@group_last(opening) { @is_declared_at(index) }
+      or any index in opening + 1..=@group_last(opening) { @is_ordinary_at(index) }
   }
 }
 
