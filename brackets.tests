@@ -108,6 +108,40 @@ test "a list skips a group that holds an item, and one that its item function le
     == "(root <error {source[..1]} a {source[2..3]}> a) | 0..3 expected an item"
 }
 
+const local_items = ListShape<Char> {
+  ..items,
+  until: ['.'],
+  separator: ',',
+  resumes_locally: true,
+  resume_at: ['!'],
+}
+
+// An item is "a" or "(a", so it leaves the list inside any group that it opens.
+fn open_item(edit parser: LetterParser) {
+  _ = parser.eat('(')
+  parser.expect_token('a')
+}
+
+fn local_list(source: Str) -> Text {
+  parsed(source, (edit parser) => {
+    parser.list(local_items, open_item)
+    while not parser.is_at_end() { parser.advance() }
+  }, pairs: pairs)
+}
+
+test "a list's local separator and ending are skipped with a group" {
+  expect local_list("a[,.],a.") == "(root a <error [ , . ]> , a .) | 1..5 expected ,"
+}
+
+test "a list's local separator and ending don't hold for an item that's inside a group" {
+  expect local_list("(,.a.)") == "(root ( <error , .> a . )) | 1..3 expected a"
+}
+
+test "a list heeds its local separator and ending inside a group that isn't skipped whole" {
+  expect local_list("(a,a?.)") == "(root ( a , a <error ?> . )) | 4..5 expected ,"
+  expect local_list("a[,a!]") == "(root a <error [> , a ! ]) | 1..2 expected ,"
+}
+
 test "brackets that are skipped don't count towards the depth limit" {
   outline = parsed("[[[a]]]a", (edit parser) => parser.list(items, only_a), 1, pairs)
   expect outline == "(root <error [ [ [ a ] ] ]> a) | 0..7 expected an item"

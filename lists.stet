@@ -14,7 +14,11 @@ pub data ListShape<K: Owned> {
   until: List<K>,
   separator: K? = none,
 
-  // More resuming points, such as keywords that only ever begin an item.
+  // Makes `until` and the separator local resuming points. The list itself still heeds them
+  // wherever it meets them, except in a group that's skipped whole.
+  resumes_locally: Bool = false,
+
+  // More resuming points, such as keywords that only ever begin an item. They're always ordinary.
   resume_at: List<K> = [],
   allows_empty: Bool = true,
   allows_trailing_separator: Bool = false,
@@ -37,9 +41,11 @@ pub fn Parser.list(edit self, shape: ListShape<T.Kind>, parse_item: fn(edit Pars
   // These are proved for each item function that's passed, and hold if that `continues` too.
   claim @continues(old self)
 
-  // Neither the list nor its items skip the list's own resuming points.
-  claim @has_skipped_none(shape.until, old self) and @has_skipped_none(shape.resume_at, old self)
-  claim if shape.separator is some(separator) { @has_skipped_none([separator], old self) }
+  // Neither the list nor its items skip the list's own resuming points, except local ones in
+  // groups.
+  claim @has_skipped_none(shape.ordinary_points(), old self)
+  claim @has_not_skipped(shape.until, old self) and @has_not_skipped(shape.resume_at, old self)
+  claim if shape.separator is some(separator) { @has_not_skipped([separator], old self) }
 
   // It stops only at the end or at a resuming point, unless it has reported going too deep.
   claim @position() == @tokens.size
@@ -47,7 +53,7 @@ pub fn Parser.list(edit self, shape: ListShape<T.Kind>, parse_item: fn(edit Pars
     or shape.declares(@tokens[@position()].kind())
     or (@declarations().size >= @depth_limit and @has_diagnostic_at(@position()))
 
-  marker = @open(resume_at: shape.resuming_points())
+  marker = @open_list(shape)
   spec opened = self
   prove every index in 0..@tokens.size {
     @is_declared_at(index)
@@ -71,13 +77,25 @@ pub fn Parser.list(edit self, shape: ListShape<T.Kind>, parse_item: fn(edit Pars
   @abandon(marker)
 }
 
-fn ListShape.resuming_points<K: Equal + Copy + Owned>(self) -> List<K> {
-  claim result == @declared()
-  claim every kind: K { result.has(kind) == @declares(kind) }
+fn Parser.open_list(edit self, shape: ListShape<T.Kind>) -> Marker {
+  claim @has_entered(shape.ordinary_points(), shape.local_points(), old self)
 
-  var kinds = @until + @resume_at
+  if shape.resumes_locally {
+    @open(shape.resume_at, resume_locally_at: shape.delimiters())
+  } else {
+    @open(shape.delimiters() + shape.resume_at)
+  }
+}
+
+// The kinds that end the list, and its separator.
+fn ListShape.delimiters<K: Equal + Copy + Owned>(self) -> List<K> {
+  var kinds = copy @until
   if @separator is some(separator) { kinds.push(separator) }
   kinds
+}
+
+fn ListShape.is_delimiter<K: Equal + Owned>(self, kind: K) -> Bool {
+  @until.has(kind) or (@separator is some(separator) and separator == kind)
 }
 
 // Moves to the start of the next item, or returns false if the list has ended.
@@ -187,7 +205,7 @@ fn Parser.seek_item(edit self, shape: ListShape<T.Kind>, edit progress: ListProg
   }
 }
 
-// Gathers the tokens before the next item or resuming point into an error node.
+// Gathers the tokens before the next item, delimiter or resuming point into an error node.
 fn Parser.skip_to_list_part(edit self, shape: ListShape<T.Kind>, progress: ListProgress) {
   claim identical(@tokens, old @tokens) and identical(@nesting, old @nesting)
   claim @position() >= (old self).position()
@@ -203,12 +221,15 @@ fn Parser.skip_to_list_part(edit self, shape: ListShape<T.Kind>, progress: ListP
       or (shape.starts.has(@tokens[@position()].kind()) and @position() >= progress.next_item_from)
   }
 
+  kind = @tokens.get(@position())?.kind() else return
+
   // If an item consumed nothing, its first token is unexpected too.
   is_stalled = @position() < progress.next_item_from
-  from = if is_stalled and @can_skip(@position()) { @step_over(@position()) } else { @position() }
-  end = @next_stop(from, shape.starts, [])
-  if end == @position() { return }
+  if shape.starts.has(kind) and not is_stalled { return }
+  if shape.is_delimiter(kind) or @resumes_at(@position()) { return }
 
+  from = @step_over(@position())
+  end = @next_stop(from, shape.starts, shape.delimiters())
   if not is_stalled and shape.separator_due(progress) is some(separator) {
     @skip_to(end, :token(separator))
   } else {
@@ -244,9 +265,17 @@ fn ListShape.needs_item_after(self, previous: ListPart) -> Bool {
   }
 }
 
-// What the list adds to the parser's declarations.
-pub spec fn ListShape.declared<K: Equal + Owned>(self) -> [K] {
-  @until + @resume_at + if @separator is some(separator) { [separator] } else { [] }
+// What the list adds to the parser's ordinary declarations, and then to its local ones.
+pub spec fn ListShape.ordinary_points<K: Equal + Owned>(self) -> [K] {
+  if @resumes_locally { @resume_at } else { @delimiting() + @resume_at }
+}
+
+pub spec fn ListShape.local_points<K: Equal + Owned>(self) -> [K] {
+  if @resumes_locally { @delimiting() } else { [] }
+}
+
+pub spec fn ListShape.delimiting<K: Equal + Owned>(self) -> [K] {
+  @until + if @separator is some(separator) { [separator] } else { [] }
 }
 
 // Whether this kind is a resuming point within the list.

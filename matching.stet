@@ -64,7 +64,7 @@ spec fn after_call(call: Call, scope: Scope, at: Int) -> Int? {
     :chain(first, constructs) =>
       after_constructs(constructs, scope, try after_calls(first, scope, at))
     :list(shape, item) => {
-      inner = scope.inside(shape.declared())
+      inner = scope.inside(shape.ordinary_points())
       if inner.levels_left < 0 { return none }
       match list_step(shape, inner.tokens, inner.declarations, at, is_after_item: false) {
         :item(start) => after_items(shape, item, inner, start)

@@ -13,6 +13,7 @@ data Shape {
   starts: List<Kind>,
   until: Kinds,
   separator: Kind?,
+  resumes_locally: Bool,
   resume_at: Kinds,
   allows_empty: Bool,
   allows_trailing_separator: Bool,
@@ -98,6 +99,7 @@ fn run(edit parser: LetterParser, rules: [Rule], edit log: Log) {
           starts: shape.starts.map(letter),
           until: shape.until.map(letter),
           separator: shape.separator.map(letter),
+          resumes_locally: shape.resumes_locally,
           resume_at: shape.resume_at.map(letter),
           allows_empty: shape.allows_empty,
           allows_trailing_separator: shape.allows_trailing_separator,
@@ -240,16 +242,22 @@ fn Model.chain(edit self, first: [Rule], constructs: [Construct], resume: Resume
 }
 
 fn Model.list(edit self, shape: Shape, item: [Rule], outer: Resume) {
-  resume = outer.plus(shape.until + just(shape.separator) + shape.resume_at, [], @at)
+  heeded = shape.until + just(shape.separator)
+  resume = if shape.resumes_locally {
+    outer.plus(shape.resume_at, heeded, @at)
+  } else {
+    outer.plus(heeded + shape.resume_at, [], @at)
+  }
+
   starts = shape.starts
   var needs_item = not shape.allows_empty, is_after_item = false, tried_at = Set<Size>()
   @enter()
   loop {
     due = if is_after_item { shape.separator } else { none }
     if tried_at.has(@at) {
-      @skip("item", [], starts, resume)
+      @skip("item", heeded, heeded + starts, resume)
     } else {
-      @skip(due?.name else "item", starts, starts, resume)
+      @skip(due?.name else "item", heeded + starts, heeded + starts, resume)
     }
 
     if @sees(shape.until) { break }

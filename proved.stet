@@ -94,7 +94,8 @@ fn run_call(edit parser: Parser, call: Call) {
     :list(shape, item) => parser.list(shape, (edit inner) => {
       invariant if after_call(call, scope, from) is some(end) {
         parser.has_same_errors(old parser)
-          and after_items(shape, item, scope.inside(shape.declared()), parser.position()) == end
+          and after_items(shape, item, scope.inside(shape.ordinary_points()), parser.position())
+            == end
       }
 
       run(edit inner, item)

@@ -139,8 +139,6 @@ fn Parser.resumes_at(self, index: Size) -> Bool {
   @nesting.resumes_at(kind) or @nesting.resumes_locally_at(kind, @groups.innermost(index))
 }
 
-fn Parser.can_skip(self, index: Size) -> Bool { index < @tokens.size and not @resumes_at(index) }
-
 // Gathers the tokens before `end`, if there are any, into an error node.
 fn Parser.skip_to(edit self, end: Size, take expected: Expected<T.Kind>) {
   proved require @position() <= end <= @tokens.size
