@@ -31,11 +31,20 @@ const expression_starts: List<Kind> = [:identifier, :number, :open_paren, :minus
 const keywords: List<Kind> = [:let_keyword, :if_keyword]
 const statement_starts: List<Kind> = expression_starts + keywords + [:open_brace]
 
-// A keyword can only begin a statement, so a broken statement shouldn't swallow one.
+// The grammar never accepts a square bracket, but recovery can still skip what two of them enclose.
+const pairs: List<(Kind, Kind)> = [
+  (:open_paren, :close_paren),
+  (:open_brace, :close_brace),
+  (:open_square, :close_square),
+]
+
+// A keyword can only begin a statement, so a broken statement shouldn't swallow one, even between
+// brackets. All other resuming points are local, since in a group they belong to something else.
 const file_statements = ListShape<Kind> {
   description: "a statement",
   starts: statement_starts,
   until: [],
+  resumes_locally: true,
   resume_at: keywords,
 }
 
@@ -46,10 +55,11 @@ const argument_list = ListShape<Kind> {
   starts: expression_starts,
   until: [:close_paren],
   separator: :comma,
+  resumes_locally: true,
 }
 
 pub fn parse(tokens: [Token]) -> Parsed<Kind, Syntax> {
-  var parser = Parser.new(tokens)
+  var parser = Parser.new(tokens, pairs: pairs)
   parser.list(file_statements, statement)
   parser.finish(:file)
 }
@@ -68,7 +78,7 @@ fn statement(edit parser: Parser) {
 fn let_statement(edit parser: Parser) {
   claim parser.continues(old parser)
 
-  marker = parser.open(resume_at: [:semicolon])
+  marker = parser.open(resume_locally_at: [:semicolon])
   parser.advance()
   parser.expect_token(:identifier, followed_by: [:equals])
   parser.expect_token(:equals, followed_by: expression_starts)
@@ -80,7 +90,7 @@ fn let_statement(edit parser: Parser) {
 fn expression_statement(edit parser: Parser) {
   claim parser.continues(old parser)
 
-  marker = parser.open(resume_at: [:semicolon])
+  marker = parser.open(resume_locally_at: [:semicolon])
   expression(edit parser)
   parser.expect_token(:semicolon, followed_by: statement_starts)
   parser.close(marker, :expression_statement)
@@ -94,7 +104,7 @@ fn if_statement(edit parser: Parser) {
   parser.advance()
 
   // This marker makes no node. It declares resuming points for just a part of the statement.
-  before_else = parser.open(resume_at: [:else_keyword, :open_brace])
+  before_else = parser.open(resume_locally_at: [:else_keyword, :open_brace])
   expression(edit parser)
   block(edit parser)
   parser.abandon(before_else)
@@ -111,7 +121,7 @@ fn if_statement(edit parser: Parser) {
 fn block(edit parser: Parser) {
   claim parser.continues(old parser)
 
-  marker = parser.open(resume_at: [:close_brace])
+  marker = parser.open(resume_locally_at: [:close_brace])
   if parser.expect_token(:open_brace) {
     parser.list(block_statements, statement)
     parser.expect_token(:close_brace)
@@ -170,7 +180,7 @@ fn negation(edit parser: Parser) {
 fn group(edit parser: Parser) {
   claim parser.continues(old parser)
 
-  marker = parser.open(resume_at: [:close_paren])
+  marker = parser.open(resume_locally_at: [:close_paren])
   parser.advance()
   expression(edit parser)
   parser.expect_token(:close_paren)
@@ -181,7 +191,7 @@ fn group(edit parser: Parser) {
 fn arguments(edit parser: Parser) {
   claim parser.continues(old parser)
 
-  marker = parser.open(resume_at: [:close_paren])
+  marker = parser.open(resume_locally_at: [:close_paren])
   parser.advance()
   parser.list(argument_list, expression)
   parser.expect_token(:close_paren)

@@ -150,3 +150,113 @@ test "a stray character is reported where it stands" {
   expect parsed.diagnostics.first()?.span.start == at
   expect_sound(tokens, parsed)
 }
+
+// These sources are one line each.
+fn errors_by_column(source: Str) -> List<Text> {
+  tokens = lexer.tokenize(source)
+  parse(tokens).diagnostics.map(each => "1:{tokens[each.span.start].offset + 1}: {each.problem}")
+}
+
+fn call_statement(arguments_text: Str) -> Text {
+  "(expression_statement (call f (arguments {arguments_text})) ;)"
+}
+
+test "a group in place of an argument is one error, with the comma in it" {
+  source = "f(a, [b, c], d);"
+  expect errors_by_column(source) == ["1:6: expected an argument"]
+  expect outline(source)
+    == "(file {call_statement("( a , <error [ b , c ]> <missing an argument> , d )")})"
+}
+
+test "a comma that's left ordinary stops recovery inside a group" {
+  tokens = lexer.tokenize("f(a, [b, c], d);")
+  var parser = Parser.new(tokens, pairs: pairs)
+  parser.advance()
+  parser.advance()
+  parser.list(ListShape { ..argument_list, resumes_locally: false }, expression)
+  parser.advance()
+  parser.advance()
+  parsed = parser.finish(:file)
+
+  expect parsed.root.outline(index => tokens[index].text)
+    == "(file f ( a , <error [> b , c <error ]> , d ) ;)"
+  expect parsed.diagnostics.map(each => "1:{tokens[each.span.start].offset + 1}: {each.problem}")
+    == ["1:6: expected an argument", "1:11: expected ','"]
+}
+
+test "a call doesn't resume at a comma that isn't its own" {
+  source = `if x { f((b, c), d); } e;`
+  call = call_statement("( (group ( b <error , c> )) , d )")
+  expect errors_by_column(source) == ["1:12: expected ')'"]
+  expect outline(source)
+    == "(file (if_statement if x (block \{ {call} })) (expression_statement e ;))"
+}
+
+test "a block in place of an expression is skipped whole" {
+  source = `let x = { a; b; }; y;`
+  expect errors_by_column(source) == ["1:9: expected an expression"]
+  expect outline(source)
+    == `(file (let_statement let x = <error { a ; b ; }> <missing an expression> ;)`
+      + " (expression_statement y ;))"
+}
+
+test "a group that begins an expression isn't skipped" {
+  source = "let x = $ (a); y;"
+  expect errors_by_column(source) == ["1:9: expected an expression"]
+  expect outline(source)
+    == "(file (let_statement let x = <error $> (group ( a )) ;) (expression_statement y ;))"
+}
+
+test "a semicolon between a call's brackets doesn't end the statement" {
+  source = "f(a; b); c;"
+  expect errors_by_column(source) == ["1:4: expected ','"]
+  expect outline(source)
+    == "(file {call_statement("( a <error ;> <missing ','> b )")} (expression_statement c ;))"
+}
+
+test "a semicolon after a bracket that's never closed ends the statement" {
+  source = "f(a; g(b);"
+  expect errors_by_column(source) == ["1:4: expected ')'"]
+  expect outline(source)
+    == "(file {call_statement("( a <missing ')'>")}"
+      + " (expression_statement (call g (arguments ( b ))) ;))"
+}
+
+test "a group that holds a keyword isn't skipped, though one inside it is" {
+  source = "[a; [b] let y = 1; ] z;"
+  expect errors_by_column(source) == [1, 5, 20].map(column => "1:{column}: expected a statement")
+  expect outline(source)
+    == "(file <error [> (expression_statement a ;) <error [ b ]> (let_statement let y = 1 ;)"
+      + " <error ]> (expression_statement z ;))"
+}
+
+test "brackets that cross make no group" {
+  source = "f([a, (b]), c);"
+  expect errors_by_column(source) == ["1:3: expected an argument", "1:9: expected ')'"]
+  expect outline(source)
+    == "(file {call_statement("( <error [> a , (group ( b <error ]> )) , c )")})"
+}
+
+test "blocks beyond the depth limit are one error, and a later mistake is still reported" {
+  source = `{ a; `.repeat(600) + `b; } `.repeat(600) + "let y = ;"
+  expect errors_by_column(source)
+    == ["1:2498: nested more than 1000 levels deep", "1:{source.size}: expected an expression"]
+}
+
+test "deeply nested groups are one error node" {
+  tokens = lexer.tokenize("[".repeat(500_000) + "a" + "]".repeat(500_000))
+  parsed = parse(tokens)
+  expect parsed.root.children == [:error(Span { start: 0, end: 1_000_001 })]
+  expect parsed.diagnostics.map(each => "{each.span.start}: {each.problem}")
+    == ["0: expected a statement"]
+}
+
+test "deeply nested groups around a keyword are skipped as far as that" {
+  tokens = lexer.tokenize("[".repeat(500_000) + "let" + "]".repeat(500_000))
+  parsed = parse(tokens)
+  expect parsed.root.children is [:error(span), :node(node)]
+    and span == Span { start: 0, end: 500_000 }
+    and node.kind == :let_statement
+  expect parsed.diagnostics.map(each => "{each.span.start}: {each.problem}")
+    == ["0: expected a statement", "500001: expected identifier"]
+}

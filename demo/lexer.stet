@@ -13,6 +13,8 @@ pub table Kind | spelling: Str {
   close_paren  | ")"
   open_brace   | `{`
   close_brace  | `}`
+  open_square  | "["
+  close_square | "]"
   comma        | ","
   semicolon    | ";"
   equals       | "="

@@ -33,4 +33,20 @@ fn main() {
   check("unclosed calls", "f(".repeat(500_000), 1)
   check("unclosed blocks", `{`.repeat(1_000_000), 1)
   check("stray characters, deep down", "(".repeat(900) + "$".repeat(1_000_000), 1)
+
+  (opening, closing) = ("[".repeat(500_000), "]".repeat(500_000))
+  check("nested groups", opening + "a" + closing, 1)
+  check("nested groups around a keyword", opening + "let" + closing, 2)
+  check("a statement in each of them", "[a;".repeat(250_000) + "let" + "]".repeat(250_000), 250_001)
+  check("groups side by side", "[[] a]".repeat(200_000), 1)
+  check("brackets that don't pair", opening + ")".repeat(500_000), 1)
+  check("blocks past the depth limit", `{ a;`.repeat(170_000) + `b; }`.repeat(170_000), 1)
+  check(
+    "semicolons in a group, deep down",
+    `{`.repeat(400) + "(a" + ";".repeat(1_000_000) + ");" + `}`.repeat(400),
+    1,
+  )
+
+  // The ) of the construct that went too deep is recorded as missing, so one is left over.
+  check("groups past the depth limit", "(".repeat(500_000) + "a" + ")".repeat(500_000) + ";", 2)
 }
