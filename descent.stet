@@ -8,11 +8,9 @@ pub module
 part recovery, lists
 
 import ./diagnostics { Reporter }
-import ./groups { Groups, group_last }
+import ./groups { group_last }
 import ./nesting { Nesting }
 import ./tree { Builder }
-
-pub type LocalDeclaration<K> = nesting.LocalDeclaration<K>
 
 pub type Span = tree.Span
 pub type Element<K: Owned, N: Owned> = tree.Element<K, N>
@@ -21,6 +19,10 @@ pub type Expected<K: Owned> = tree.Expected<K>
 pub type Missing<K: Owned> = tree.Missing<K>
 pub type Problem<K: Owned> = diagnostics.Problem<K>
 pub type Diagnostic<K: Owned> = diagnostics.Diagnostic<K>
+
+// Only claims need these.
+pub type Groups = groups.Groups
+pub type LocalDeclaration<K: Owned> = nesting.LocalDeclaration<K>
 
 // Your own token type. The parser only ever looks at a token's kind.
 pub trait Token {
@@ -301,9 +303,23 @@ pub spec fn Parser.is_ordinary_at(self, index: Int) -> Bool {
 
 // Whether it's an ordinary resuming point, or a local one that holds there.
 pub spec fn Parser.is_declared_at(self, index: Int) -> Bool {
-  0 <= index < @tokens.size
-    and (@is_ordinary_at(index)
-      or nesting.holds_in(@local_declarations(), @tokens[index].kind(), @groups.innermost(index)))
+  0 <= index < @tokens.size and @resuming_points().has(@tokens[index].kind(), index)
+}
+
+pub spec fn Parser.resuming_points(self) -> ResumingPoints<T.Kind> {
+  ResumingPoints { ordinary: @declarations(), local: @local_declarations(), groups: @groups }
+}
+
+// All that decides whether a token is a resuming point.
+pub spec data ResumingPoints<K: Owned> {
+  ordinary: List<List<K>>,
+  local: List<LocalDeclaration<K>>,
+  groups: Groups,
+}
+
+pub spec fn ResumingPoints.has<K: Equal + Owned>(self, kind: K, index: Int) -> Bool {
+  @ordinary.any(kinds => kinds.has(kind))
+    or nesting.holds_in(@local, kind, @groups.innermost_at(index))
 }
 
 // An ordinary resuming point is never skipped, and a local one only with a group that's still
@@ -320,7 +336,7 @@ pub spec fn Parser.group_last(self, index: Int) -> Int {
 
 // Whether this token is inside, or closes, a group that opens at or after `from`.
 pub spec fn Parser.is_in_group_from(self, from: Int, index: Int) -> Bool {
-  any opening in from..index { index <= @group_last(opening) }
+  from <= @groups.holder(index)
 }
 
 // The indexes of the tokens that recovery has put in error nodes so far.

@@ -4,7 +4,7 @@
 import ./descent { Token }
 
 // Each list has an entry for every token, or is empty if there are no pairs.
-internal type Groups { lasts: List<Size> = [], innermosts: List<Int> = [] }
+pub type Groups { lasts: List<Size> = [], innermosts: List<Int> = [] }
   claim @innermosts.size == @lasts.size and are_nested(@lasts)
   claim every index, opening in @innermosts { is_innermost(@lasts, opening, index) }
 
@@ -106,6 +106,20 @@ fn is_bracket<K: Equal>(kind: K, pairs: [(K, K)]) -> Bool {
 
 fn is_pair<K: Equal>(opening: K, closing: K, pairs: [(K, K)]) -> Bool {
   pairs.any(pair => pair.0 == opening and pair.1 == closing)
+}
+
+internal spec fn Groups.innermost_at(self, index: Int) -> Int { @innermosts.get(index) else -1 }
+
+// The opening bracket of the innermost group that `index` is inside or closes, or -1.
+internal spec fn Groups.holder(self, index: Int) -> Int {
+  opaque
+
+  claim result == -1 or (0 <= result < min(index, @lasts.size) and index <= @lasts[result])
+  claim every opening, last in @lasts {
+    if opening < index <= last { opening <= result }
+  }
+
+  @lasts[..index.clamp(0, @lasts.size)].find_last_where(last => index <= last) else -1
 }
 
 // No group reaches past this many tokens.

@@ -56,8 +56,17 @@ pub fn Parser.list(edit self, shape: ListShape<T.Kind>, parse_item: fn(edit Pars
   marker = @open_list(shape)
   spec opened = self
   prove every index in 0..@tokens.size {
-    @is_declared_at(index)
-      == ((old self).is_declared_at(index) or shape.declares(@tokens[index].kind()))
+    if @is_declared_at(index) {
+      (old self).is_declared_at(index) or shape.declares(@tokens[index].kind())
+    }
+  }
+
+  prove every index in 0..@tokens.size {
+    if @may_skip(index) {
+      (old self).may_skip(index)
+        and not shape.ordinary_points().has(@tokens[index].kind())
+        and (not shape.declares(@tokens[index].kind()) or @is_in_group_from(@position(), index))
+    }
   }
 
   var progress = ListProgress {}
@@ -89,6 +98,8 @@ fn Parser.open_list(edit self, shape: ListShape<T.Kind>) -> Marker {
 
 // The kinds that end the list, and its separator.
 fn ListShape.delimiters<K: Equal + Copy + Owned>(self) -> List<K> {
+  claim result == @delimiting()
+
   var kinds = copy @until
   if @separator is some(separator) { kinds.push(separator) }
   kinds
@@ -101,18 +112,17 @@ fn ListShape.is_delimiter<K: Equal + Owned>(self, kind: K) -> Bool {
 // Moves to the start of the next item, or returns false if the list has ended.
 fn Parser.seek_item(edit self, shape: ListShape<T.Kind>, edit progress: ListProgress) -> Bool {
   // This is a condition and not a `proved require`, which an importer might have to prove.
-  spec is_declared = every kind: T.Kind {
-    if shape.declares(kind) { (old self).declarations().any(kinds => kinds.has(kind)) }
+  spec is_ordinary = every kind: T.Kind {
+    if shape.until.has(kind) { (old self).declarations().any(kinds => kinds.has(kind)) }
   }
 
-  spec is_on_track = is_declared
-    and (old self).is_within_depth_limit()
+  spec is_on_track = (old self).is_within_depth_limit()
     and (old self).position() >= old progress.next_item_from
     and old progress.previous != :separator
   spec wanted = list_step(
     shape,
     old @tokens,
-    (old self).declarations(),
+    (old self).resuming_points(),
     (old self).position(),
     is_after_item: old progress.previous == :item,
   )
@@ -121,8 +131,10 @@ fn Parser.seek_item(edit self, shape: ListShape<T.Kind>, edit progress: ListProg
   claim never panics
   claim @continues(old self)
 
-  // A token that ends the list is never passed, and never begins an item.
-  claim if is_declared {
+  // A token that ends the list never begins an item. It's only passed if it's local, and inside a
+  // group that's skipped whole.
+  claim @passes_only_in_groups(shape.until, (old self).position(), @position())
+  claim if is_ordinary {
     every index in (old self).position()..@position() { not shape.until.has(@tokens[index].kind()) }
   }
 
@@ -132,7 +144,7 @@ fn Parser.seek_item(edit self, shape: ListShape<T.Kind>, edit progress: ListProg
   claim if result and shape.separator is some(separator) and old progress.previous == :item {
     not @is_declared_at(@position())
       or @is_at_any(shape.resume_at)
-      or any index in (old self).position()..@position() { @tokens[index].kind() == separator }
+      or @has_accepted(separator, (old self).position())
   }
 
   // Each item begins after the last one did.
@@ -158,7 +170,8 @@ fn Parser.seek_item(edit self, shape: ListShape<T.Kind>, edit progress: ListProg
 
   loop {
     invariant @continues(old self)
-    invariant if is_declared {
+    invariant @passes_only_in_groups(shape.until, (old self).position(), @position())
+    invariant if is_ordinary {
       every index in (old self).position()..@position() {
         not shape.until.has(@tokens[index].kind())
       }
@@ -177,7 +190,7 @@ fn Parser.seek_item(edit self, shape: ListShape<T.Kind>, edit progress: ListProg
     }
 
     invariant if progress.previous != old progress.previous and shape.separator is some(separator) {
-      any index in (old self).position()..@position() { @tokens[index].kind() == separator }
+      @has_accepted(separator, (old self).position())
     }
 
     decreases @tokens.size - @builder.position
@@ -209,8 +222,16 @@ fn Parser.seek_item(edit self, shape: ListShape<T.Kind>, edit progress: ListProg
 fn Parser.skip_to_list_part(edit self, shape: ListShape<T.Kind>, progress: ListProgress) {
   claim identical(@tokens, old @tokens) and identical(@nesting, old @nesting)
   claim @position() >= (old self).position()
-  claim every index in (old self).position()..@position() { not @is_declared_at(index) }
+  claim every index in (old self).position()..@position() { not @is_ordinary_at(index) }
+  claim @passes_only_in_groups(shape.until, (old self).position(), @position())
+  claim if @tokens.get((old self).position()) is some(token) {
+    if shape.is_delimiter(token.kind()) or (old self).is_declared_at((old self).position()) {
+      @position() == (old self).position()
+    }
+  }
+
   claim if @position() == (old self).position() { identical(self, old self) }
+  claim (old @builder.pending).is_prefix_of(@builder.pending)
   claim if (old self).is_at_any(shape.starts) and (old self).position() >= progress.next_item_from {
     @position() == (old self).position()
   }
@@ -218,6 +239,7 @@ fn Parser.skip_to_list_part(edit self, shape: ListShape<T.Kind>, progress: ListP
   claim if progress.next_item_from <= (old self).position() + 1 {
     @position() == @tokens.size
       or @is_declared_at(@position())
+      or shape.is_delimiter(@tokens[@position()].kind())
       or (shape.starts.has(@tokens[@position()].kind()) and @position() >= progress.next_item_from)
   }
 
@@ -265,6 +287,13 @@ fn ListShape.needs_item_after(self, previous: ListPart) -> Bool {
   }
 }
 
+// Whether the innermost node has a token of this kind, at or after `from`, that wasn't skipped.
+spec fn Parser.has_accepted(self, kind: T.Kind, from: Int) -> Bool {
+  any element in @builder.pending {
+    element is :token(index) and from <= index < @position() and @tokens[index].kind() == kind
+  }
+}
+
 // What the list adds to the parser's ordinary declarations, and then to its local ones.
 pub spec fn ListShape.ordinary_points<K: Equal + Owned>(self) -> [K] {
   if @resumes_locally { @resume_at } else { @delimiting() + @resume_at }
@@ -287,11 +316,10 @@ pub spec fn ListShape.declares<K: Equal + Owned>(self, kind: K) -> Bool {
 pub spec type ListStep = item(Int) | end(Int) | mismatch
 
 // Says what it means for input to match a list, from position `at` up to the next item or the end.
-// `declarations` are the resuming points there.
 pub spec fn list_step<T: Token>(
   shape: ListShape<T.Kind>,
   tokens: [T],
-  declarations: [[T.Kind]],
+  resuming_points: ResumingPoints<T.Kind>,
   at: Int,
   is_after_item: Bool,
 ) -> ListStep {
@@ -313,11 +341,7 @@ pub spec fn list_step<T: Token>(
   // The list says that this token begins one of its own items, so a separator was left out.
   if shape.starts.has(kind) and shape.resume_at.has(kind) { return :mismatch }
 
-  if declarations.any(kinds => kinds.has(kind)) and not shape.separates(kind) {
-    ending
-  } else {
-    :mismatch
-  }
+  if resuming_points.has(kind, next) and not shape.separates(kind) { ending } else { :mismatch }
 }
 
 pub spec fn ListShape.separates<K: Equal + Owned>(self, kind: K) -> Bool {

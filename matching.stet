@@ -5,8 +5,9 @@
 
 part of proved
 
-pub spec fn matches(tokens: [AnyToken], calls: [Call], depth_limit: Int) -> Bool {
-  after_calls(calls, Scope { tokens, declarations: [], levels_left: depth_limit }, 0) == tokens.size
+pub spec fn matches(tokens: [AnyToken], groups: Groups, calls: [Call], depth_limit: Int) -> Bool {
+  points = ResumingPoints<Kind> { ordinary: [], local: [], groups }
+  after_calls(calls, Scope { tokens, points, levels_left: depth_limit }, 0) == tokens.size
 }
 
 // If the input matched up to some `end`, the parser is there, and has no more errors than before.
@@ -18,18 +19,24 @@ spec fn reaches(parser: Parser, before: Parser, end: Int?) -> Bool {
   }
 }
 
-spec data Scope { tokens: List<AnyToken>, declarations: List<List<Kind>>, levels_left: Int }
+spec data Scope { tokens: List<AnyToken>, points: ResumingPoints<Kind>, levels_left: Int }
 
 spec fn scope_of(parser: Parser) -> Scope {
   Scope {
     tokens: parser.tokens,
-    declarations: parser.declarations(),
+    points: parser.resuming_points(),
     levels_left: parser.levels_left(),
   }
 }
 
-spec fn Scope.inside(self, resume_at: [Kind]) -> Scope {
-  Scope { ..self, declarations: @declarations + [resume_at], levels_left: @levels_left - 1 }
+spec fn Scope.inside(self, ordinary: [Kind], local: [Kind], at: Int) -> Scope {
+  points = ResumingPoints {
+    ..@points,
+    ordinary: @points.ordinary + [ordinary],
+    local: @points.local + [LocalDeclaration { kinds: local, position: at }],
+  }
+
+  Scope { ..self, points, levels_left: @levels_left - 1 }
 }
 
 spec fn Scope.has(self, at: Int, kind: Kind) -> Bool {
@@ -60,13 +67,17 @@ spec fn after_call(call: Call, scope: Scope, at: Int) -> Int? {
         after_calls(no, scope, at)
       }
     }
-    :node(construct) => after_calls(construct.inside, scope.inside(construct.resume_at), at)
+    :node(construct) => after_calls(
+      construct.inside,
+      scope.inside(construct.resume_at, construct.resume_locally_at, at),
+      at,
+    )
     :chain(first, constructs) =>
       after_constructs(constructs, scope, try after_calls(first, scope, at))
     :list(shape, item) => {
-      inner = scope.inside(shape.ordinary_points())
+      inner = scope.inside(shape.ordinary_points(), shape.local_points(), at)
       if inner.levels_left < 0 { return none }
-      match list_step(shape, inner.tokens, inner.declarations, at, is_after_item: false) {
+      match list_step(shape, inner.tokens, inner.points, at, is_after_item: false) {
         :item(start) => after_items(shape, item, inner, start)
         :end(end) => end
         :mismatch => none
@@ -80,7 +91,7 @@ spec fn after_constructs(constructs: [Construct], scope: Scope, at: Int) -> Int?
 
   last = constructs.last() else return at
   from = try after_constructs(constructs[..constructs.size - 1], scope, at)
-  after_calls(last.inside, scope.inside(last.resume_at), from)
+  after_calls(last.inside, scope.inside(last.resume_at, last.resume_locally_at, from), from)
 }
 
 // The rest of a list, from the start of an item. An item has to have at least one token.
@@ -89,7 +100,7 @@ spec fn after_items(shape: ListShape<Kind>, item: [Call], scope: Scope, at: Int)
 
   item_end = try after_calls(item, scope, at)
   if not (at < item_end <= scope.tokens.size) { return none }
-  match list_step(shape, scope.tokens, scope.declarations, item_end, is_after_item: true) {
+  match list_step(shape, scope.tokens, scope.points, item_end, is_after_item: true) {
     :item(start) => after_items(shape, item, scope, start)
     :end(end) => end
     :mismatch => none

@@ -68,6 +68,8 @@ internal fn Nesting.resumes_locally_at(self, kind: K, opening: Int) -> Bool {
 }
 
 fn Nesting.local_points(self) -> [LocalPoint<K>] {
+  claim stands_for(result, @local_declarations)
+
   if @constructs.last() is some(innermost) { innermost.local_points[..] } else { [] }
 }
 
@@ -80,10 +82,10 @@ internal fn Nesting.enter(
 ) {
   proved require every declared in @local_declarations { declared.position <= position }
 
-  var local_points = @local_points().filter(point => not resume_locally_at.has(point.kind))
-  for kind in resume_locally_at { local_points.push(LocalPoint { kind, position }) }
-  @local_declarations =
-    proof_only(@local_declarations + [LocalDeclaration { kinds: resume_locally_at, position }])
+  local_points = redeclared(@local_points(), resume_locally_at, position)
+  spec added = LocalDeclaration { kinds: resume_locally_at, position }
+  prove stands_for(local_points, @local_declarations + [added])
+  @local_declarations = proof_only(@local_declarations + [added])
 
   @last_id += 1
   inherited = @resuming_points.size
@@ -101,6 +103,23 @@ internal fn Nesting.leave(edit self) -> Size {
   construct.first_child
 }
 
+fn redeclared<K: Equal + Copy + Owned>(
+  points: [LocalPoint<K>],
+  kinds: [K],
+  position: Size,
+) -> List<LocalPoint<K>> {
+  claim every point in result {
+    points.has(point) or (kinds.has(point.kind) and point.position == position)
+  }
+
+  claim every point in points { kinds.has(point.kind) or result.has(point) }
+  claim every kind in kinds { result.has(LocalPoint { kind, position }) }
+
+  var latest = points.filter(point => not kinds.has(point.kind))
+  for kind in kinds { latest.push(LocalPoint { kind, position }) }
+  latest
+}
+
 // Whether one of these declarations has this kind, and was made after `opening` had been passed.
 pub spec fn holds_in<K: Equal + Owned>(
   declarations: [LocalDeclaration<K>],
@@ -110,14 +129,25 @@ pub spec fn holds_in<K: Equal + Owned>(
   declarations.any(declared => declared.kinds.has(kind) and opening < declared.position)
 }
 
+// Each point was declared, and each declaration of a kind has a point that's at least as late.
 spec fn stands_for<K: Equal + Owned>(
   points: [LocalPoint<K>],
   declarations: [LocalDeclaration<K>],
 ) -> Bool {
-  every kind: K {
-    every opening: Int {
-      points.any(point => point.kind == kind and opening < point.position)
-        == holds_in(declarations, kind, opening)
+  are_declared(points, declarations) and every declared in declarations {
+    every kind in declared.kinds {
+      any point in points { point.kind == kind and point.position >= declared.position }
+    }
+  }
+}
+
+spec fn are_declared<K: Equal + Owned>(
+  points: [LocalPoint<K>],
+  declarations: [LocalDeclaration<K>],
+) -> Bool {
+  every point in points {
+    any declared in declarations {
+      declared.kinds.has(point.kind) and declared.position == point.position
     }
   }
 }

@@ -5,7 +5,7 @@
 part matching
 
 import ./tree
-import ./descent { ListShape, Parsed, Token, list_step }
+import ./descent { Groups, ListShape, LocalDeclaration, Parsed, ResumingPoints, Token, list_step }
 
 pub type Kind = u32
 
@@ -18,7 +18,12 @@ pub AnyToken is Token {
 pub type Parser = descent.Parser<AnyToken, Int>
 
 // What's parsed between a marker's opening and its end.
-pub data Construct { resume_at: List<Kind>, inside: List<Call>, is_abandoned: Bool }
+pub data Construct {
+  resume_at: List<Kind>,
+  resume_locally_at: List<Kind>,
+  inside: List<Call>,
+  is_abandoned: Bool,
+}
 
 // `chain` takes a checkpoint, makes its calls, and then opens each construct at that checkpoint.
 // `choose` looks ahead, and makes the first list of calls if it sees that kind.
@@ -34,7 +39,8 @@ pub type Call =
   | list(ListShape<Kind>, List<Call>)
 
 // However a grammar nests its constructs and lists, it ends, and it never skips a token that was
-// declared outside it. As far as the input matches, it follows the input and adds no error.
+// declared outside it, except a local one with its group. As far as the input matches, it follows
+// the input and adds no error.
 pub fn run(edit parser: Parser, calls: [Call]) {
   claim terminates
   claim parser.continues(old parser)
@@ -73,7 +79,7 @@ fn run_call(edit parser: Parser, call: Call) {
       if parser.peek(ahead) == kind { run(edit parser, yes) } else { run(edit parser, no) }
     }
     :node(construct) => {
-      marker = parser.open(construct.resume_at)
+      marker = parser.open(construct.resume_at, construct.resume_locally_at)
       run(edit parser, construct.inside)
       if construct.is_abandoned { parser.abandon(marker) } else { parser.close(marker, 0) }
     }
@@ -86,7 +92,7 @@ fn run_call(edit parser: Parser, call: Call) {
           reaches(parser, old parser, after_constructs(constructs[..done], scope, middle))
         }
 
-        marker = parser.open_at(start, construct.resume_at)
+        marker = parser.open_at(start, construct.resume_at, construct.resume_locally_at)
         run(edit parser, construct.inside)
         if construct.is_abandoned { parser.abandon(marker) } else { parser.close(marker, 0) }
       }
@@ -94,8 +100,12 @@ fn run_call(edit parser: Parser, call: Call) {
     :list(shape, item) => parser.list(shape, (edit inner) => {
       invariant if after_call(call, scope, from) is some(end) {
         parser.has_same_errors(old parser)
-          and after_items(shape, item, scope.inside(shape.ordinary_points()), parser.position())
-            == end
+          and after_items(
+            shape,
+            item,
+            scope.inside(shape.ordinary_points(), shape.local_points(), from),
+            parser.position(),
+          ) == end
       }
 
       run(edit inner, item)
@@ -114,12 +124,17 @@ pub fn any_list(edit parser: Parser, shape: ListShape<Kind>, scripts: [List<Call
 
 // Input that matches a grammar, within the depth limit, gets no diagnostic, missing token or error
 // node.
-pub fn parse(tokens: [AnyToken], calls: [Call], depth_limit: Size) -> Parsed<Kind, Int> {
-  claim if matches(tokens, calls, depth_limit) {
+pub fn parse(
+  tokens: [AnyToken],
+  calls: [Call],
+  depth_limit: Size,
+  pairs: [(Kind, Kind)],
+) -> Parsed<Kind, Int> {
+  claim if matches(tokens, Groups.of(tokens, pairs), calls, depth_limit) {
     result.diagnostics.size == 0 and tree.faults(result.root.children).size == 0
   }
 
-  var parser = Parser.new(tokens, depth_limit)
+  var parser = Parser.new(tokens, depth_limit, pairs)
   run(edit parser, calls)
   parser.finish(0)
 }
@@ -130,5 +145,10 @@ pub proof fn some_input_matches() {
   spec outer = ListShape<Kind> { ..inner, separator: 3, allows_empty: false }
   spec tokens = [1, 2, 1, 3, 1].map(code => AnyToken { code: Kind(code) })
 
-  claim matches(tokens, [:list(outer, [:list(inner, [:expect_token(1, [])])])], 2)
+  claim matches(
+    tokens,
+    Groups.of(tokens, []),
+    [:list(outer, [:list(inner, [:expect_token(1, [])])])],
+    2,
+  )
 }

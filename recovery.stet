@@ -25,6 +25,8 @@ pub fn Parser.expect_token(edit self, kind: T.Kind, followed_by: [T.Kind] = []) 
 
   // It skips only as far as it has to.
   claim @has_not_skipped([kind], old self) and @has_not_skipped(followed_by, old self)
+  claim @passes_only_in_groups([kind], (old self).position(), @position() - Int(result))
+  claim @passes_only_in_groups(followed_by, (old self).position(), @position() - Int(result))
 
   // It doesn't give up early, and the tree shows where it did.
   claim result or @has_given_up(followed_by)
@@ -48,6 +50,8 @@ pub fn Parser.expect_start(
   claim if (old self).is_at_any(starts) { result and identical(self, old self) }
   claim if not (old self).is_at_any(starts) { @has_diagnostic_at((old self).position()) }
   claim @has_not_skipped(starts, old self) and @has_not_skipped(followed_by, old self)
+  claim @passes_only_in_groups(starts, (old self).position(), @position())
+  claim @passes_only_in_groups(followed_by, (old self).position(), @position())
   claim result or @has_given_up(followed_by)
 
   @is_at_any(starts) or @recover(starts, :construct(description), followed_by)
@@ -83,12 +87,10 @@ fn Parser.next_stop(edit self, from: Size, wanted: [T.Kind], followed_by: [T.Kin
   claim @splits_no_group(from, result)
 
   // It passes one of these, or a local resuming point, only inside a group that it skips whole.
+  claim @passes_only_in_groups(wanted, from, result)
+  claim @passes_only_in_groups(followed_by, from, result)
   claim every index in from..result {
-    if wanted.has(@tokens[index].kind())
-        or followed_by.has(@tokens[index].kind())
-        or @is_declared_at(index) {
-      any opening in from..index { index <= @group_last(opening) < result }
-    }
+    if @is_declared_at(index) { @is_in_group_within(from, result, index) }
   }
 
   claim result == @tokens.size
@@ -97,6 +99,17 @@ fn Parser.next_stop(edit self, from: Size, wanted: [T.Kind], followed_by: [T.Kin
 
   var index = from
   while index < @tokens.size {
+    invariant from <= index <= @tokens.size
+    invariant every passed in from..index { not @is_ordinary_at(passed) }
+    invariant @splits_no_group(from, index)
+    invariant @passes_only_in_groups(wanted, from, index)
+    invariant @passes_only_in_groups(followed_by, from, index)
+    invariant every passed in from..index {
+      if @is_declared_at(passed) { @is_in_group_within(from, index, passed) }
+    }
+
+    decreases @tokens.size - index
+
     kind = @tokens[index].kind()
     if wanted.has(kind) or followed_by.has(kind) or @resumes_at(index) { break }
     index = @step_over(index)
@@ -108,12 +121,19 @@ fn Parser.next_stop(edit self, from: Size, wanted: [T.Kind], followed_by: [T.Kin
 // Returns the position after this token, or after its whole group if it opens one that holds no
 // ordinary resuming point.
 fn Parser.step_over(edit self, index: Size) -> Size {
+  proved require index < @tokens.size
+  claim index < result <= @tokens.size and @splits_no_group(index, result)
+  claim result == 1 + if @holds_ordinary(index) { index } else { @group_last(index) }
+
   last = @groups.last(index)
   if last == index or @has_obstacle(index, last) { index + 1 } else { last + 1 }
 }
 
 // Whether the group with these brackets holds an ordinary resuming point.
 fn Parser.has_obstacle(edit self, opening: Size, closing: Size) -> Bool {
+  proved require closing < @tokens.size
+  claim result == any index in opening + 1..=closing { @is_ordinary_at(index) }
+
   // Each of many nested groups would search as far as the same token, so what's found is kept until
   // it's passed. That's at most one token of each kind, and no token is searched twice for a kind.
   @obstacles.retain(index => index > opening)
@@ -144,6 +164,9 @@ fn Parser.skip_to(edit self, end: Size, take expected: Expected<T.Kind>) {
   proved require @position() <= end <= @tokens.size
   proved require every index in @position()..end { @may_skip(index) }
   proved require @splits_no_group(@position(), end)
+  claim tree.faults(@builder.pending)
+    == tree.faults(old @builder.pending)
+      + if end > (old self).position() { [Span { start: (old self).position(), end }] } else { [] }
 
   if end == @position() { return }
   @reporter.report(Span { start: @position(), end }, :expected(expected))
@@ -161,10 +184,22 @@ fn Parser.record_missing(edit self, take expected: Expected<T.Kind>) {
 // Each group that opens among these tokens closes among them, unless it holds an ordinary resuming
 // point.
 spec fn Parser.splits_no_group(self, from: Int, end: Int) -> Bool {
-  every opening in from..end {
-    @group_last(opening) < end
-      or any index in opening + 1..=@group_last(opening) { @is_ordinary_at(index) }
+  every opening in from..end { @group_last(opening) < end or @holds_ordinary(opening) }
+}
+
+spec fn Parser.holds_ordinary(self, opening: Int) -> Bool {
+  any index in opening + 1..=@group_last(opening) { @is_ordinary_at(index) }
+}
+
+// Among these tokens, each that has one of these kinds is in a group that lies wholly among them.
+pub spec fn Parser.passes_only_in_groups(self, kinds: [T.Kind], from: Int, end: Int) -> Bool {
+  every index, token in @tokens {
+    if from <= index < end and kinds.has(token.kind()) { @is_in_group_within(from, end, index) }
   }
+}
+
+spec fn Parser.is_in_group_within(self, from: Int, end: Int, index: Int) -> Bool {
+  any opening in from..index { index <= @group_last(opening) < end }
 }
 
 // Something has just been recorded as missing, at a token that recovery mustn't skip or at the end.
