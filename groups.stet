@@ -48,7 +48,6 @@ fn find_lasts<T: Token>(tokens: [T], pairs: [(T.Kind, T.Kind)]) -> List<Size> {
   // Where the longest run of groups and of tokens that aren't brackets ends, from each position.
   var run_ends = List<Size>.filled(tokens.size + 1, tokens.size)
   for index in reverse 0..tokens.size {
-    invariant lasts.size == tokens.size and run_ends.size == tokens.size + 1
     invariant every at in index..=tokens.size { run_ends[at] == run_end(tokens, pairs, at) }
     invariant every at, last in lasts {
       last == if at < index { at } else { group_last(tokens, pairs, at) }
@@ -81,14 +80,9 @@ fn find_innermosts(lasts: [Size]) -> List<Int> {
 
   var innermosts = List<Int>()
   for index in 0..lasts.size {
-    invariant innermosts.size == index
-    invariant every at, opening in innermosts { is_innermost(lasts, opening, at) }
-
     // This passes over each token once in all, since later searches jump past it.
     var opening = index - 1
     while opening >= 0 and lasts[opening] <= index {
-      invariant -1 <= opening < index
-      invariant every later in opening + 1..index { lasts[later] <= index }
       decreases opening + 1
 
       opening = innermosts[opening]

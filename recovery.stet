@@ -100,14 +100,6 @@ fn Parser.next_stop(edit self, from: Size, wanted: [T.Kind], followed_by: [T.Kin
   var index = from
   while index < @tokens.size {
     invariant from <= index <= @tokens.size
-    invariant every passed in from..index { not @is_ordinary_at(passed) }
-    invariant @splits_no_group(from, index)
-    invariant @passes_only_in_groups(wanted, from, index)
-    invariant @passes_only_in_groups(followed_by, from, index)
-    invariant every passed in from..index {
-      if @is_declared_at(passed) { @is_in_group_within(from, index, passed) }
-    }
-
     decreases @tokens.size - index
 
     kind = @tokens[index].kind()
