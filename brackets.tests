@@ -2,7 +2,7 @@
 import sim
 import tasks
 import ./descent { ListShape }
-import ./helpers { LetterParser, parsed }
+import ./helpers { LetterParser, letters, parsed }
 
 const pairs: List<(Char, Char)> = [('(', ')'), ('[', ']')]
 
@@ -96,6 +96,19 @@ test "each declaration of a kind is judged separately" {
 
   expect outline
     == "(root ( <missing x> <error ;> x <error )> <missing x> ;) | 1..2 expected x | 3..4 expected x"
+}
+
+// A search of each group as far as its resuming point would take some 10^11 steps.
+test "nested groups take linear time, even if the resuming point in them keeps changing" {
+  tokens = letters("[x".repeat(300_000) + ";!" + "]".repeat(300_000))
+  var parser = LetterParser.new(tokens, pairs: pairs)
+  for level in 0..300_000 {
+    marker = parser.open(resume_at: [if level % 2 == 0 { ';' } else { '!' }])
+    parser.expect_token('x')
+    parser.abandon(marker)
+  }
+
+  expect parser.position() == 600_000
 }
 
 const items = ListShape<Char> { description: "an item", starts: ['a', '('], until: [] }

@@ -260,3 +260,28 @@ test "deeply nested groups around a keyword are skipped as far as that" {
   expect parsed.diagnostics.map(each => "{each.span.start}: {each.problem}")
     == ["0: expected a statement", "500001: expected identifier"]
 }
+
+// This doesn't depend on how recovery works: junk in brackets mustn't harm what's around it.
+test "a group of junk with no keyword does no more harm than a stray character" (
+  junk: List<Value>,
+) {
+  whole = lexer.tokenize(`let x = f(1, -y) * 2; if x { g(); } else { (x); }`)
+  inside = junk.map(value => "{value_source(value)}, \{ a; } else [;] =").join(";")
+  group = "[{inside}]"
+  inserted = lexer.tokenize(group)
+  at = each(0..whole.size + 1)
+  tokens = whole[..at] + inserted + whole[at..]
+  parsed = parse(tokens)
+
+  var errors_at = List<Span>()
+  parsed.root.walk((element, _) => if element is :error(span) { errors_at.push(span) })
+  expect errors_at.first()?.start == at and errors_at[0].end >= at + inserted.size
+  expect_sound(tokens, parsed)
+
+  // The rest is parsed as it would be after one stray character.
+  stray = whole[..at] + lexer.tokenize("$") + whole[at..]
+  expect parsed.root.outline(index => tokens[index].text)
+    == parse(stray).root
+      .outline(index => stray[index].text)
+      .replace("$", inserted.map(token => token.text).join(" "))
+}
