@@ -32,6 +32,7 @@ const values = ListShape<Char> {
   starts: value_starts,
   until: [']'],
   separator: ',',
+  resumes_locally: true,
 }
 
 // allow(may-not-terminate): each level accepts a token and opens a marker, which the kit limits.
@@ -39,7 +40,7 @@ fn value(edit parser: Parser) {
   if not parser.expect_start(value_starts, "a value") { return }
   if parser.eat('0') { return }
 
-  marker = parser.open(resume_at: [']'])
+  marker = parser.open(resume_locally_at: [']'])
   parser.expect_token('[')
   parser.list(values, value)
   parser.expect_token(']')
@@ -47,8 +48,8 @@ fn value(edit parser: Parser) {
 }
 
 fn main() {
-  tokens = "[1?,[2,".char_list().map(character => Token { character })
-  var parser = Parser.new(tokens)
+  tokens = "[1(3,4),[2,".char_list().map(character => Token { character })
+  var parser = Parser.new(tokens, pairs: [('[', ']'), ('(', ')')])
   value(edit parser)
   parsed = parser.finish(:document)
 
@@ -59,9 +60,9 @@ fn main() {
 }
 ```
 ```text
-(document (array [ 1 <error ?> , (array [ 2 , <missing a value> <missing ]>) <missing ]>))
+(document (array [ 1 <error ( 3 , 4 )> , (array [ 2 , <missing a value> <missing ]>) <missing ]>))
 token 2: expected ,
-token 7: expected a value
+token 11: expected a value
 ```
 
 demo/ has a larger grammar, with statements, blocks, calls and operator precedence, and turns its
@@ -72,12 +73,12 @@ diagnostics into lines and columns. Build it with `stet build demo/main.stet -o 
 
 | Call | What it does |
 |-|-|
-| `Parser.new(tokens, depth_limit)` | Starts a parse. The limit is optional. |
+| `Parser.new(tokens, depth_limit, pairs)` | Starts a parse. The limit and the pairs of brackets are optional. |
 | `peek(ahead)`, `is_at(kind)`, `is_at_any(kinds)`, `is_at_end()` | Look at the kinds that are coming. For a token's text, use `tokens` and `position()`. |
 | `advance()`, `eat(kind)` | Accept the next token: whatever it is, or only if it's of that kind. |
-| `open(resume_at)` | Begins a node, and declares resuming points that last until it ends. |
+| `open(resume_at, resume_locally_at)` | Begins a node, and declares resuming points that last until it ends. |
 | `close(marker, kind)`, `abandon(marker)` | End the innermost marker, with or without making a node. |
-| `checkpoint()`, `open_at(checkpoint, resume_at)` | Begin a node before what's already parsed, as for a binary operator. |
+| `checkpoint()`, `open_at(checkpoint, resume_at, resume_locally_at)` | Begin a node before what's already parsed, as for a binary operator. |
 | `expect_token(kind, followed_by)` | Accepts that token, and recovers if something else is next. |
 | `expect_start(starts, description, followed_by)` | Recovers in the same way, but leaves the token for you to parse. |
 | `list(shape, parse_item)` | Parses repeated items, with or without a separator. `ListShape` has the options. |
@@ -98,28 +99,71 @@ recurse, and overflows a native stack at some 600,000 levels, so compare such tr
 3. It reports one diagnostic, and no more until your grammar accepts a token. Anything else that's
    skipped before then is added to that diagnostic's span.
 
-So declare closing brackets, terminators and statement keywords with `resume_at`. Give `followed_by`
-what comes just after a token, so that leaving the token out doesn't cost its neighbors.
+So declare closing brackets, terminators and statement keywords as resuming points. Give
+`followed_by` what comes just after a token, so that leaving the token out doesn't cost its
+neighbors.
+
+### Brackets
+
+If you give `pairs`, recovery knows about *groups*. A group is an opening bracket, any run of groups
+and of tokens that aren't brackets, and then the closing bracket of its pair. So `( [ ) ]` has none,
+and `( ( a )` has only the inner one. A bracket in no group is like any other token.
+
+Recovery stops at an opening bracket as it would at any token. If it skips one, it skips the whole
+group, even if what you want is in there. But if the group holds an ordinary resuming point, at any
+depth or as its closing bracket, it skips only the opening bracket and goes on looking.
+
+### Ordinary or local?
+
+| | Ordinary | Local |
+|-|-|-|
+| Declared by a marker's | `resume_at` | `resume_locally_at` |
+| A list's `until` and separator | by default | with `resumes_locally: true` |
+| A list's `resume_at` | always | never |
+| Holds | everywhere | except between the brackets of a group that was next, or still ahead, when it was declared |
+| In a group that recovery meets | keeps the group from being skipped whole | is skipped with the group |
+
+Ask whether the token would still be yours if you saw it inside brackets that open later.
+
+- **If not, make it local.** That suits separators, terminators and closing brackets. In the demo,
+  `f(a, [b, c], d);` has one error, and `[b, c]` is one error node. With an ordinary comma, the call
+  would take the one after `b`, and `]` would be a second error. An ordinary closing bracket keeps
+  every group of its pair from being skipped whole.
+- **If it's worth resuming at wherever it stands, make it ordinary.** That suits a keyword that only
+  ever begins a statement. In the demo, `[a; let y = 1; ] z;` still has its `let` statement, at the
+  price of an error for each bracket.
+
+If a local point has to hold between a construct's own brackets, declare it or begin its list
+*after* you accept the opening one. The closing bracket can be declared before or after, since it
+isn't between them. A list itself heeds its `until` and separator wherever it meets them, except in
+a group that's skipped whole.
+
+### Limits and bugs in a grammar
 
 Input that nests more than `depth_limit` markers and lists deep, 1000 by default, gets a diagnostic
 and doesn't overflow the stack. That needs each of your recursions to open a marker or a list, and
-to go deeper only if it has seen a token, which it then moves past. Lower the limit where stacks are
-small, as in a browser.
+to go deeper only if it has seen a token, which it then moves past. Brackets that are skipped don't
+count. Lower the limit where stacks are small, as in a browser.
 
-A marker that you neither close nor abandon is a compile error. Closing markers out of order, using
-a checkpoint while other markers or lists are open than when it was taken, or calling `advance` at
-the end is a bug in the grammar, and panics. It's also a bug to use a checkpoint after `open_at` has
-made a node across it, but that panics only on some inputs.
+A marker that you neither close nor abandon is a compile error. Using a kind twice in `pairs`,
+closing markers out of order, using a checkpoint while other markers or lists are open than when it
+was taken, or calling `advance` at the end is a bug in the grammar, and panics. It's also a bug to
+use a checkpoint after `open_at` has made a node across it, but that panics only on some inputs.
 
 ## What's proved
 
-These hold for any input, and any order of calls:
+These hold for any input, any pairs or none, and any order of calls:
 
 - Every token is in the tree exactly once, in order, and each node holds just the tokens of its span.
-- No call goes back, or skips a token that an open construct has declared as a resuming point. For
-  `list`, see below. `expect_token` and `expect_start` never skip what you want, or `followed_by`.
-- Those two only give up at `followed_by`, a resuming point, the end or beyond the depth limit, and
-  they then record something as missing.
+- The groups that the parser finds are just those that are defined above.
+- No call goes back, or skips an ordinary resuming point of an open construct. It skips a local one
+  only as part of a group that opened after it was declared. For `list`, see below.
+- An error node that has a group's opening bracket has the whole group, unless that holds an
+  ordinary resuming point of a construct that was open.
+- `expect_token` and `expect_start` skip what you want, or `followed_by`, only inside a group that
+  they skip whole.
+- Those two only give up at `followed_by`, a resuming point that holds there, the end or beyond the
+  depth limit, and they then record something as missing.
 - Diagnostics are in order, and no two share a position. An error isn't reported if no token has been
   accepted since the last one. No later call withdraws or shortens a diagnostic.
 - `finish` skips only the tokens that your grammar left.
@@ -138,12 +182,14 @@ What `list` does depends on its item function. These are proved for the demo's g
 scripted grammar, which is described below:
 
 - Neither a list nor its items skip its `until`, its separator, its `resume_at`, or a resuming point
-  of an enclosing construct. It leaves the declarations as it found them.
-- It stops only at the end, at a resuming point, or after a diagnostic beyond the depth limit.
+  of an enclosing construct, except a local one as part of a group that opened after the list began.
+  It leaves the declarations as it found them.
+- It stops only at the end, at a resuming point, at its `until` or separator, or after a diagnostic
+  beyond the depth limit.
 
 A scripted grammar (proved.stet) is any nesting of the parser's calls, with choices by `peek`, lists
-inside lists, abandoned markers and checkpoints that are used many times. It can be of any depth,
-but a rule in it can't call itself. For each one, on any input:
+inside lists, local resuming points, abandoned markers and checkpoints that are used many times. It
+can be of any depth, but a rule in it can't call itself. For each one, on any input:
 
 - It ends, even if a list's item function consumes nothing.
 - Input that matches it, within the depth limit, gets no diagnostic, missing token or error node.
@@ -154,20 +200,22 @@ but a rule in it can't call itself. For each one, on any input:
 The proofs are made for the demo's tokens and the scripts', and not for yours. You needn't prove
 anything to use the kit. To rely on a rule, claim it of your own function, and give each of your
 parsing functions `claim parser.continues(old parser)`, as demo/grammar.stet does. Without that,
-`list`'s claims aren't known for a recursive grammar, and your first proof can spend a minute or two
+`list`'s claims aren't known for a recursive grammar, and your first proof can spend a few minutes
 trying.
 
 ## What's only tested
 
-Generated grammars are run on generated input, and compared with a plain model. That covers which
-node each token goes in, what diagnostics say, what a list records when its input is wrong, and how
-parsing goes on past the depth limit. It also covers that a grammar which uses its markers and
-checkpoints properly never panics, and that one which uses a checkpoint in another node always does.
+Generated grammars are run on generated input, with and without pairs, and compared with a plain
+model. That covers which node each token goes in, what diagnostics say, what a list records when its
+input is wrong, and how parsing goes on past the depth limit. It also covers that a grammar which
+uses its markers and checkpoints properly never panics, and that one which uses a checkpoint in
+another node always does.
 
-`walk`, `outline`, empty items and the panics above have example tests. The demo's grammar is tried
-on generated programs, which get no errors when they're correct. That it ends, and that deep input
-doesn't overflow the stack, is only tested.
+`walk`, `outline`, empty items and the panics above, such as for a kind that's used twice, have
+example tests. The demo's grammar is tried on generated programs, which get no errors when they're
+correct. That it ends, and that deep input doesn't overflow the stack, is only tested.
 
-test/large.stet parses inputs of a million tokens, which take about 0.1 s each at most.
-test/importer.sh runs the example above from a separate project, and sees that a forgotten marker
-doesn't compile. slow/importer_proof.sh, which is run by hand, proves a user's claim there.
+test/large.stet parses inputs of a million tokens, which take about 0.1 s each at most, with
+brackets that nest deeply or fail to pair. That the time is in proportion to the input is only
+tested. test/importer.sh runs the example above from a separate project, and sees that a forgotten
+marker doesn't compile. slow/importer_proof.sh, which is run by hand, proves a user's claim there.
