@@ -1,10 +1,12 @@
 # Notes
 
 ## Open questions about the spec
-- **Should a list be able to declare extra local resuming points?** The ticket lets a construct declare
-  local ones wherever it can declare ordinary ones, but says that a list's extra ones stay ordinary.
-  So `open` and `open_at` take them, and a list's `resume_at` is always ordinary. For local ones, put
-  a marker around the list.
+- **What should an error from a checkpoint do if its span meets an earlier error?** The ticket gives it
+  the whole span, but no position gets more than one error (rule 4), and that outranks the ticket. So
+  the earlier error stays, and the new one starts one position past its end. In the demo, `1(2 3);`
+  has `expected ','` at 3..3 and `a number can't be called` at 4..5, not 0..5. A span's end counts as
+  one of its positions, so `$ 1(2);` has 0..1 and 2..5, and `1(2(3));` has 2..6 and the empty 7..7.
+  Dropping the new error would hide a real mistake. Giving it the whole span needs rule 4 loosened.
 
 ## Rules that must always hold
 1. Every token I pass in appears in the tree exactly once, in order, however broken the input is.
@@ -17,6 +19,7 @@
 7. When recovery skips the opening bracket of a group that holds no ordinary resuming point, the whole
    group lands in one error node.
 8. Parsing takes time roughly in proportion to the tokens, however the brackets nest or fail to pair.
+9. Reporting an error of my own never changes the tree, or which token comes next.
 
 ## Other rules that a user would notice
 
@@ -34,6 +37,17 @@
 - A list gets its separator even if an enclosing construct also resumes at it, and even with no item
   before it, so that `f(g(,1))` has one error. So an empty list, or a trailing separator, can't be
   followed by that token.
+- A list can't declare extra local resuming points: its `resume_at` is always ordinary. A marker around
+  the list does that job.
+
+### Errors from a checkpoint
+- Any checkpoint of this parse will do, any number of times, whichever nodes have been opened or closed
+  since. One from another parse is a bug in the grammar, which panics only if it's past the next token.
+- It's suppressed like any other error if no token has been accepted since the last one. So the demo's
+  `1(2` gets only `expected ')'`.
+- It suppresses the errors that follow like any other, and grows over what they skip. So the demo's
+  `1(2) $;` has one diagnostic, which covers the `$` too.
+- The demo refuses only the call whose callee is the number itself, so `1(2)(3);` has one error.
 
 ### Brackets
 - A kind that's used twice in the pairs makes `Parser.new` panic, on any input.
