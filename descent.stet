@@ -84,7 +84,8 @@ pub unique type Parser<T: Token, N: Owned> {
 // The start of a node. Code that neither closes nor abandons it doesn't compile.
 pub unique type Marker { depth: Size } must finish
 
-// A place among the children of the innermost node, at which you can later begin a node.
+// A place among the children of the innermost node, at which you can later begin a node or an
+// error.
 pub type Checkpoint { construct: Size, child: Size, position: Size }
 
 pub data Parsed<K: Owned, N: Owned> { root: Node<K, N>, diagnostics: List<Diagnostic<K>> }
@@ -190,7 +191,7 @@ pub fn Parser.open(
   @open_at(@checkpoint(), resume_at, resume_locally_at)
 }
 
-// Remembers the place before the next token, for `open_at`. You don't have to use it.
+// Remembers the place before the next token, for `open_at` or `report_from`. You needn't use it.
 pub fn Parser.checkpoint(self) -> Checkpoint {
   Checkpoint {
     construct: @nesting.innermost_id(),

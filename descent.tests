@@ -132,6 +132,14 @@ test "a checkpoint that a node has closed across is refused" {
   })
 }
 
+test "an error can't start past the next token, at another parse's checkpoint" {
+  tokens = letters("a")
+  var other = LetterParser.new(tokens)
+  other.advance()
+  ahead = other.checkpoint()
+  expect panics((edit parser) => parser.report_from(ahead, "wrong"))
+}
+
 fn negation(edit parser: LetterParser) {
   if not parser.expect_start(['-', '1'], "a value") or parser.eat('1') { return }
   marker = parser.open()

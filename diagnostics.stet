@@ -15,8 +15,9 @@ pub Problem<K: Owned + Shown> is Shown {
   }
 }
 
-// The span covers the tokens that were passed over before parsing resumed. If it's empty, the
-// problem is in the gap before the token at `span.start`, or at the end of the input.
+// The span covers the tokens that were passed over before parsing resumed, and for an error from a
+// checkpoint, those that it's about. If it's empty, the problem is in the gap before the token at
+// `span.start`, or at the end of the input.
 pub data Diagnostic<K: Owned> { span: Span, problem: Problem<K> }
 
 internal type Reporter<K: Owned> { pub readonly diagnostics: List<Diagnostic<K>> = [] }
@@ -43,6 +44,13 @@ internal fn Reporter.report(edit self, span: Span, take problem: Problem<K>) {
   } else {
     @diagnostics.push(Diagnostic { span, problem })
   }
+}
+
+// Returns the part of the span that lies past every diagnostic so far. If no part does, it returns
+// the empty span at its end, which `report` takes for a follow-on error.
+internal fn Reporter.clear_of_errors(self, span: Span) -> Span {
+  last = @diagnostics.last() else return span
+  Span { start: (last.span.end + 1).clamp(span.start, span.end), end: span.end }
 }
 
 internal fn Reporter.finish(take self) -> List<Diagnostic<K>> { take @diagnostics }

@@ -64,6 +64,18 @@ pub fn Parser.report(edit self, message: Str) {
   @reporter.report(Span { start: @position(), end: @position() }, :custom(message))
 }
 
+// Like `report`, but the error covers the tokens from the checkpoint up to the next token. Any
+// checkpoint of this parse will do, whichever nodes have been opened or closed since.
+//
+// No position gets two errors. So if an earlier one ends at or after the checkpoint, this one
+// starts just past that end.
+pub fn Parser.report_from(edit self, checkpoint: Checkpoint, message: Str) {
+  require checkpoint.position <= @position()
+
+  span = @reporter.clear_of_errors(Span { start: checkpoint.position, end: @position() })
+  @reporter.report(span, :custom(message))
+}
+
 fn Parser.recover(
   edit self,
   wanted: [T.Kind],

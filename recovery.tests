@@ -44,6 +44,94 @@ test "the grammar's own errors suppress follow-on errors, and are suppressed too
   expect outline == "(root a <error ?> b) | 1..2 first | 3..3 third"
 }
 
+test "an error from a checkpoint reaches back over nodes that were opened and closed since" {
+  outline = parsed("abc", (edit parser) => {
+    start = parser.checkpoint()
+    first = parser.open()
+    parser.advance()
+    parser.close(first, "first")
+    second = parser.open()
+    parser.advance()
+    parser.report_from(start, "wrong")
+    parser.close(second, "second")
+    parser.advance()
+  })
+
+  expect outline == "(root (first a) (second b) c) | 0..2 wrong"
+}
+
+test "an error can start at a checkpoint inside a node that has ended" {
+  outline = parsed("abc", (edit parser) => {
+    marker = parser.open()
+    parser.advance()
+    inside = parser.checkpoint()
+    parser.advance()
+    parser.close(marker, "pair")
+    parser.advance()
+    parser.report_from(inside, "wrong")
+  })
+
+  expect outline == "(root (pair a b) c) | 1..3 wrong"
+}
+
+test "reporting doesn't use the checkpoint up" {
+  outline = parsed("abc", (edit parser) => {
+    parser.advance()
+    start = parser.checkpoint()
+    parser.advance()
+    parser.report_from(start, "wrong")
+    marker = parser.open_at(start)
+    parser.advance()
+    parser.close(marker, "node")
+  })
+
+  expect outline == "(root a (node b c)) | 1..2 wrong"
+}
+
+test "with no token since the checkpoint, the error is in the gap before the next one" {
+  outline = parsed("ab", (edit parser) => {
+    parser.advance()
+    parser.report_from(parser.checkpoint(), "wrong")
+    parser.advance()
+  })
+
+  expect outline == "(root a b) | 1..1 wrong"
+}
+
+// Parses "ab(cd);", and reports all from the ( to the ) as wrong.
+fn refused_group(edit parser: LetterParser) {
+  parser.expect_token('a', followed_by: ['b'])
+  parser.expect_token('b', followed_by: ['('])
+  start = parser.checkpoint()
+  parser.expect_token('(')
+  parser.expect_token('c', followed_by: ['d'])
+  parser.expect_token('d', followed_by: [')'])
+  parser.expect_token(')', followed_by: [';'])
+  parser.report_from(start, "wrong")
+  parser.expect_token(';')
+}
+
+fn errors_with_refused_group(source: Str) -> Text {
+  parsed(source, refused_group).cut_text(" | ").1 else ""
+}
+
+test errors_with_refused_group {
+  "ab(cd);"  => "2..6 wrong"
+  "b(cd);"   => "0..0 expected a | 1..5 wrong"
+
+  // It starts past an error that ends at or after the checkpoint.
+  "a(cd);"   => "1..1 expected b | 2..5 wrong"
+  "a?(cd);"  => "1..2 expected b | 3..6 wrong"
+  "ab(d);"   => "3..3 expected c | 4..5 wrong"
+  "ab(?c);"  => "3..4 expected c | 5..5 expected d | 6..6 wrong"
+
+  // It's suppressed, and suppresses, like any other error.
+  "ab(cd;"   => "5..5 expected )"
+  "ab(cd?;"  => "5..6 expected )"
+  "ab(cd)"   => "2..6 wrong"
+  "ab(cd)?;" => "2..7 wrong"
+}
+
 // Parses "{(x)}", where the braces resume at } and the parentheses at ).
 fn nested(edit parser: LetterParser) {
   outer = parser.open(resume_at: ['}'])
