@@ -1,6 +1,6 @@
 // Runs generated grammars on generated input, in the real parser and in a plain model of it. Both
 // keep a log of what each call answered, and of what the grammar could see after it.
-import ./descent { ListShape, Marker, default_depth_limit }
+import ./descent { Checkpoint, ListShape, Marker, default_depth_limit }
 import ./helpers { LetterParser, parsed }
 
 // With few kinds, the input and the grammar often name the same one.
@@ -29,12 +29,14 @@ data Construct {
 
 // `chain` takes a checkpoint, runs its rules, and then opens each construct at that checkpoint.
 // `advance_two` looks ahead only once, so it can accept a token after going past the depth limit.
+// A checkpoint is also taken before every rule, and `report_from` counts back among all of those.
 type Rule =
   | eat(Kind)
   | advance_two
   | expect_token(Kind, Kinds)
   | expect_start(List<Kind>, Kinds)
   | report
+  | report_from(u8)
   | node(Construct)
   | chain(List<Rule>, List<Construct>)
   | list(Shape, List<Rule>)
@@ -48,49 +50,63 @@ fn just(kind: Kind?) -> List<Kind> {
   if kind is some(it) { [it] } else { [] }
 }
 
+fn counting_back<Item: Copy + Owned>(items: [Item], steps: u8) -> Item {
+  items[items.size - 1 - Int(steps) % items.size]
+}
+
+// What a run of the real parser has gathered so far.
+data Trail { log: Log = [], checkpoints: List<Checkpoint> = [] }
+
 fn view(parser: LetterParser) -> Text {
   ahead = [0, 1, 2].map(distance => "{parser.peek(distance) else '$'}").join("")
   tests = [parser.is_at_end(), parser.is_at('a'), parser.is_at_any(['b', 'c'])]
   "{parser.position()} {ahead} {tests}"
 }
 
-fn run_inside(edit parser: LetterParser, take marker: Marker, construct: Construct, edit log: Log) {
-  run(edit parser, construct.inside, edit log)
+fn run_inside(
+  edit parser: LetterParser,
+  take marker: Marker,
+  construct: Construct,
+  edit trail: Trail,
+) {
+  run(edit parser, construct.inside, edit trail)
   if construct.is_abandoned { parser.abandon(marker) } else { parser.close(marker, "node") }
 }
 
-fn run(edit parser: LetterParser, rules: [Rule], edit log: Log) {
+fn run(edit parser: LetterParser, rules: [Rule], edit trail: Trail) {
   for rule in rules {
+    trail.checkpoints.push(parser.checkpoint())
     match rule {
-      :eat(kind) => log.push("{parser.eat(letter(kind))}")
+      :eat(kind) => trail.log.push("{parser.eat(letter(kind))}")
       :advance_two => if parser.peek(1) is not none {
         parser.advance()
         parser.advance()
       }
       :expect_token(kind, follow) => {
-        log.push("{parser.expect_token(letter(kind), follow.map(letter))}")
+        trail.log.push("{parser.expect_token(letter(kind), follow.map(letter))}")
       }
       :expect_start(starts, follow) => {
         is_found = parser.expect_start(starts.map(letter), "start", follow.map(letter))
         if is_found { parser.advance() }
-        log.push("{is_found}")
+        trail.log.push("{is_found}")
       }
       :report => parser.report("wrong")
+      :report_from(steps) => parser.report_from(counting_back(trail.checkpoints, steps), "bad")
       :node(construct) => {
         marker =
           parser.open(construct.resume_at.map(letter), construct.resume_locally_at.map(letter))
-        run_inside(edit parser, marker, construct, edit log)
+        run_inside(edit parser, marker, construct, edit trail)
       }
       :chain(first, constructs) => {
         start = parser.checkpoint()
-        run(edit parser, first, edit log)
+        run(edit parser, first, edit trail)
         for construct in constructs {
           marker = parser.open_at(
             start,
             construct.resume_at.map(letter),
             construct.resume_locally_at.map(letter),
           )
-          run_inside(edit parser, marker, construct, edit log)
+          run_inside(edit parser, marker, construct, edit trail)
         }
       }
       :list(shape, item) => {
@@ -105,11 +121,11 @@ fn run(edit parser: LetterParser, rules: [Rule], edit log: Log) {
           allows_trailing_separator: shape.allows_trailing_separator,
         }
 
-        parser.list(list_shape, (edit inner) => run(edit inner, item, edit log))
+        parser.list(list_shape, (edit inner) => run(edit inner, item, edit trail))
       }
     }
 
-    log.push(view(parser))
+    trail.log.push(view(parser))
   }
 }
 
@@ -131,6 +147,7 @@ type Model {
   outline: Text = "",
   errors: List<(Size, Size, Text)> = [],
   log: Log = [],
+  checkpoints: List<Size> = [],
   is_suppressing: Bool = false,
   is_cut_off: Bool = false,
 }
@@ -170,6 +187,18 @@ fn Model.leave(edit self) {
 fn Model.complain(edit self, message: Str) {
   if not @is_suppressing { @errors.push((@at, @at, message)) }
   @is_suppressing = true
+}
+
+// Widens a new error back towards the checkpoint, over positions that have no other error.
+fn Model.complain_from(edit self, checkpoint: Size, message: Str) {
+  if @is_suppressing { return }
+  var start = @at
+  while start > checkpoint and not @errors.any(error => error.0 <= start - 1 <= error.1) {
+    start -= 1
+  }
+
+  @complain(message)
+  @errors[@errors.size - 1].0 = start
 }
 
 fn Model.miss(edit self, what: Str) {
@@ -285,6 +314,7 @@ fn Model.list(edit self, shape: Shape, item: [Rule], outer: Resume) {
 
 fn Model.run(edit self, rules: [Rule], resume: Resume) {
   for rule in rules {
+    @checkpoints.push(@at)
     match rule {
       :eat(kind) => {
         @log.push("{@sees([kind])}")
@@ -297,6 +327,7 @@ fn Model.run(edit self, rules: [Rule], resume: Resume) {
       :expect_token(kind, follow) => @want(kind.name, [kind], follow, resume)
       :expect_start(starts, follow) => @want("start", starts, follow, resume)
       :report => @complain("wrong")
+      :report_from(steps) => @complain_from(counting_back(@checkpoints, steps), "bad")
       :node(construct) => @chain([], [construct], resume)
       :chain(first, constructs) => @chain(first, constructs, resume)
       :list(shape, item) => @list(shape, item, resume)
@@ -318,12 +349,12 @@ fn expect_agreement(
   errors = model.errors.map(((start, end, message)) => " | {start}..{end} {message}").join("")
 
   source = input.map(kind => kind.name).join("")
-  var log = Log()
+  var trail = Trail {}
   brackets = pairs.map(((opening, closing)) => (letter(opening), letter(closing)))
   outline =
-    parsed(source, (edit parser) => run(edit parser, rules, edit log), depth_limit, brackets)
+    parsed(source, (edit parser) => run(edit parser, rules, edit trail), depth_limit, brackets)
   expect outline == "(root{model.outline}){errors}"
-  expect log == model.log
+  expect trail.log == model.log
 }
 
 test "any grammar gives the model's tree and errors" (input: List<Kind>, rules: List<Rule>) {
@@ -345,6 +376,16 @@ test "any list inside a construct gives the model's tree and errors" (
   }
 
   expect_agreement(input, [:node(construct)])
+}
+
+// Generated rules seldom accept a token, and without one most reports would be suppressed.
+test "errors from checkpoints among accepted tokens are the model's" (
+  input: [Kind; 24],
+  rounds: List<(Rule, u8)>,
+) {
+  var rules = List<Rule>()
+  for (rule, steps) in rounds { rules.extend([rule, :advance_two, :report_from(steps)]) }
+  expect_agreement(input, rules)
 }
 
 // Generated grammars nest only a few levels deep, so the limit has to be low for them to meet it.
