@@ -7,6 +7,8 @@
 //   operand    = "-" operand | (identifier | number | "(" expression ")") arguments*
 //   arguments  = "(" [expression ("," expression)*] ")"
 //
+// A call whose callee is a bare number is parsed like any other, and then reported.
+//
 // Each function claims that it `continues`, which proves `Parser.list`'s claims for this grammar.
 // A grammar of your own works without such claims.
 
@@ -155,6 +157,7 @@ fn operand(edit parser: Parser) {
 
   if not parser.expect_start(expression_starts, "an expression") { return }
   start = parser.checkpoint()
+  var is_bare_number = parser.is_at(:number)
   match parser.peek() {
     some(:minus) => negation(edit parser)
     some(:open_paren) => group(edit parser)
@@ -165,6 +168,10 @@ fn operand(edit parser: Parser) {
     marker = parser.open_at(start)
     arguments(edit parser)
     parser.close(marker, :call)
+    if is_bare_number { parser.report_from(start, "a number can't be called") }
+
+    // The next callee is this call.
+    is_bare_number = false
   }
 }
 

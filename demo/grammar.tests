@@ -1,4 +1,4 @@
-import descent { Span }
+import descent { Node, Span }
 import ./lexer
 
 fn outline(source: Str) -> Text {
@@ -36,9 +36,14 @@ test errors {
   `} f(); )`             => ["0: expected a statement", "5: expected a statement"]
 }
 
+fn is_call_of_number(node: Node<Kind, Syntax>, tokens: [Token]) -> Bool {
+  node.kind == :call and node.children[0] is :token(callee) and tokens[callee].kind == :number
+}
+
 // Checks what has to hold of any parse, from the tree alone.
 fn expect_sound(tokens: [Token], parsed: Parsed<Kind, Syntax>) {
   var seen = List<Size>(), accepted = Set<Size>(), faults = List<Span>()
+  var number_calls = List<Span>()
   parsed.root.walk((element, _) => match element {
     :token(index) => {
       seen.push(index)
@@ -53,17 +58,24 @@ fn expect_sound(tokens: [Token], parsed: Parsed<Kind, Syntax>) {
         seen.push(index)
       }
     }
-    :node(_) => {}
+    :node(node) => if is_call_of_number(node, tokens) { number_calls.push(node.span) }
   })
 
   expect seen == List.filled_by(tokens.size, index => index)
   spans = parsed.diagnostics.map(diagnostic => diagnostic.span)
   for i in 1..spans.size { expect spans[i - 1].end < spans[i].start }
   expect faults.all(fault => spans.any(span => span.start <= fault.start and fault.end <= span.end))
+  expect number_calls.all(call => spans.any(span => span.start <= call.end <= span.end))
   for diagnostic in parsed.diagnostics {
     start = diagnostic.span.start
     if diagnostic.problem is :too_deep(_) {
       expect accepted.has(start)
+    } else if diagnostic.problem is :custom(_) {
+      // It starts at the number, or just past an earlier error.
+      is_cut = spans.any(span => span.end + 1 == start)
+      expect number_calls.any(call => {
+        call.start <= start <= call.end <= diagnostic.span.end and (start == call.start or is_cut)
+      })
     } else {
       expect faults.any(fault => fault.start == start)
     }
@@ -284,4 +296,69 @@ test "a group of junk with no keyword does no more harm than a stray character" 
     == parse(stray).root
       .outline(index => stray[index].text)
       .replace("$", inserted.map(token => token.text).join(" "))
+}
+
+// These sources are one line each too, and no error starts at their end.
+fn errors_with_spans(source: Str) -> List<Text> {
+  tokens = lexer.tokenize(source)
+  parsed = parse(tokens)
+  expect_sound(tokens, parsed)
+  parsed.diagnostics.map(each => {
+    "1:{tokens[each.span.start].offset + 1}: {each.problem} {each.span.start}..{each.span.end}"
+  })
+}
+
+const number_called = "a number can't be called"
+
+test "a call of a number is reported from the number to the end of its arguments" {
+  expect errors_with_spans("1(2, 3);") == ["1:1: {number_called} 0..6"]
+  expect outline("1(2, 3);") == outline("f(2, 3);").replace("call f", "call 1")
+}
+
+test "only the call whose callee is the number itself is reported" {
+  expect errors_with_spans("let x = -7(a)(b) + 8();")
+    == ["1:10: {number_called} 4..8", "1:20: {number_called} 12..15"]
+}
+
+test "any other callee is allowed" { expect errors("(1)(2); f(1)(2); 1 * (2);").is_empty() }
+
+test "a call of a number is reported in order among other errors" {
+  expect errors_with_spans("let = 5; f(1(2), b); g(;")
+    == ["1:5: expected identifier 1..1", "1:12: {number_called} 6..10", "1:24: expected ')' 16..16"]
+}
+
+test "a call of a number shares no position with another error" {
+  expect errors_with_spans("1(2 3);") == ["1:5: expected ',' 3..3", "1:6: {number_called} 4..5"]
+  expect errors_with_spans("1(2(3));") == ["1:3: {number_called} 2..6", "1:8: {number_called} 7..7"]
+  expect errors_with_spans("$ 1(2);")
+    == ["1:1: expected a statement 0..1", "1:4: {number_called} 2..5"]
+  expect errors_with_spans("1(2) $;") == ["1:1: {number_called} 0..5"]
+  expect errors("1(2") == ["3: expected ')'"]
+}
+
+test "each of many calls of a number is reported" {
+  diagnostics = parse(lexer.tokenize("1(2); ".repeat(200_000))).diagnostics
+  expect diagnostics.size == 200_000
+  expect diagnostics.all(each => each.problem == :custom(number_called))
+  expect diagnostics.last()?.span == Span { start: 999_995, end: 999_999 }
+}
+
+// Tokens of any kind would seldom make a call of a number.
+table Fragment | source: Str {
+  call         | "1("
+  number       | "1"
+  close        | ")"
+  comma        | ","
+  semicolon    | ";"
+  stray        | "$"
+}
+
+test "calls of numbers, however broken, have the tree of calls of names" (
+  fragments: List<Fragment>,
+) {
+  source = fragments.map(fragment => fragment.source).join(" ")
+  expect outline(source).replace("1", "x") == outline(source.replace("1", "x"))
+
+  tokens = lexer.tokenize(source)
+  expect_sound(tokens, parse(tokens))
 }

@@ -33,6 +33,12 @@ fn main() {
   check("unclosed calls", "f(".repeat(500_000), 1)
   check("unclosed blocks", `{`.repeat(1_000_000), 1)
   check("stray characters, deep down", "(".repeat(900) + "$".repeat(1_000_000), 1)
+  check("a number called in each statement", "1(2); ".repeat(200_000), 200_000)
+  check(
+    "numbers called, deep down",
+    "1(".repeat(300) + "2(), ".repeat(250_000) + "3" + ")".repeat(300) + ";",
+    250_300,
+  )
 
   (opening, closing) = ("[".repeat(500_000), "]".repeat(500_000))
   check("nested groups", opening + "a" + closing, 1)
