@@ -193,6 +193,8 @@ pub fn Parser.open(
 
 // Remembers the place before the next token, for `open_at` or `report_from`. You needn't use it.
 pub fn Parser.checkpoint(self) -> Checkpoint {
+  claim result.position == @position()
+
   Checkpoint {
     construct: @nesting.innermost_id(),
     child: @builder.pending.size,

@@ -58,7 +58,7 @@ spec fn after_call(call: Call, scope: Scope, at: Int) -> Int? {
     :eat(kind) => if scope.has(at, kind) { at + 1 } else { at }
     :expect_token(kind, _) => if scope.has(at, kind) { at + 1 } else { none }
     :expect_start(starts, _) => if starts.any(kind => scope.has(at, kind)) { at } else { none }
-    :report => none
+    :report | :report_from(_) => none
     :advance => if at < scope.tokens.size { at + 1 } else { at }
     :choose(ahead, kind, yes, no) => {
       if scope.has(at + ahead, kind) {
@@ -113,6 +113,7 @@ spec fn weight(call: Call) -> Int {
 
   match call {
     :choose(_, _, yes, no) => 1 + total_weight(yes) + total_weight(no)
+    :report_from(calls) => 1 + total_weight(calls)
     :node(construct) => 1 + total_weight(construct.inside)
     :chain(first, constructs) => {
       1 + total_weight(first) + constructs.sum(each => 1 + total_weight(each.inside))

@@ -26,12 +26,14 @@ pub data Construct {
 }
 
 // `chain` takes a checkpoint, makes its calls, and then opens each construct at that checkpoint.
+// `report_from` takes a checkpoint, makes its calls, and then reports an error from there.
 // `choose` looks ahead, and makes the first list of calls if it sees that kind.
 pub type Call =
   | eat(Kind)
   | expect_token(Kind, List<Kind>)
   | expect_start(List<Kind>, List<Kind>)
   | report
+  | report_from(List<Call>)
   | advance
   | choose(Size, Kind, List<Call>, List<Call>)
   | node(Construct)
@@ -74,6 +76,11 @@ fn run_call(edit parser: Parser, call: Call) {
     :expect_token(kind, followed_by) => _ = parser.expect_token(kind, followed_by)
     :expect_start(starts, followed_by) => _ = parser.expect_start(starts, "it", followed_by)
     :report => parser.report("wrong")
+    :report_from(calls) => {
+      start = parser.checkpoint()
+      run(edit parser, calls)
+      parser.report_from(start, "wrong")
+    }
     :advance => if not parser.is_at_end() { parser.advance() }
     :choose(ahead, kind, yes, no) => {
       if parser.peek(ahead) == kind { run(edit parser, yes) } else { run(edit parser, no) }

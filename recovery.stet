@@ -60,6 +60,8 @@ pub fn Parser.expect_start(
 // Reports an error of your own just before the next token, unless it would be a follow-on error.
 pub fn Parser.report(edit self, message: Str) {
   claim @position() == (old self).position() and @has_diagnostic_at(@position())
+  claim @differs_only_in_diagnostics(old self)
+  claim @has_reported(message, @position(), old self)
 
   @reporter.report(Span { start: @position(), end: @position() }, :custom(message))
 }
@@ -71,6 +73,9 @@ pub fn Parser.report(edit self, message: Str) {
 // starts just past that end.
 pub fn Parser.report_from(edit self, checkpoint: Checkpoint, message: Str) {
   require checkpoint.position <= @position()
+  claim @position() == (old self).position() and @has_diagnostic_at(@position())
+  claim @differs_only_in_diagnostics(old self)
+  claim @has_reported(message, checkpoint.position, old self)
 
   span = @reporter.clear_of_errors(Span { start: checkpoint.position, end: @position() })
   @reporter.report(span, :custom(message))
@@ -210,4 +215,27 @@ spec fn Parser.is_in_group_within(self, from: Int, end: Int, index: Int) -> Bool
 pub spec fn Parser.has_given_up(self, followed_by: [T.Kind]) -> Bool {
   @builder.pending.last() is some(:missing(_))
     and (@is_at_end() or @is_declared_at(@position()) or @is_at_any(followed_by))
+}
+
+// The tree so far, the next token and all that decides how parsing goes on are as they were.
+pub spec fn Parser.differs_only_in_diagnostics(self, before: Parser<T, N>) -> Bool {
+  identical(self, Parser { ..before, reporter: @reporter })
+}
+
+// The earlier diagnostics are untouched. Unless the last of them ends at the next token, one has
+// been added with this message. It runs up to the next token, from `from` or from just past the
+// last one.
+pub spec fn Parser.has_reported(self, message: Str, from: Size, before: Parser<T, N>) -> Bool {
+  earlier = before.reporter.diagnostics
+  start = max(from, before.reporter.reach() + 1)
+  if before.reporter.reach() == @position() {
+    identical(@reporter.diagnostics, earlier)
+  } else {
+    start <= @position()
+      and identical(
+        @reporter.diagnostics,
+        earlier
+          + [Diagnostic { span: Span { start, end: @position() }, problem: :custom(message) }],
+      )
+  }
 }
