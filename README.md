@@ -9,7 +9,7 @@ Add it to a Stet project with `stet add DIR local/descent`, where DIR is this fo
 
 ## An example
 
-This parses nested arrays of digits, in which each character is a token.
+This parses nested arrays of digits, in which each character is a token. An array can't be empty.
 
 ```stet
 import local/descent { ListShape }
@@ -40,29 +40,33 @@ fn value(edit parser: Parser) {
   if not parser.expect_start(value_starts, "a value") { return }
   if parser.eat('0') { return }
 
+  start = parser.checkpoint()
   marker = parser.open(resume_locally_at: [']'])
   parser.expect_token('[')
+  is_empty = parser.is_at(']')
   parser.list(values, value)
   parser.expect_token(']')
   parser.close(marker, :array)
+  if is_empty { parser.report_from(start, "an array can't be empty") }
 }
 
 fn main() {
-  tokens = "[1(3,4),[2,".char_list().map(character => Token { character })
+  tokens = "[1(3,4),[],[2,".char_list().map(character => Token { character })
   var parser = Parser.new(tokens, pairs: [('[', ']'), ('(', ')')])
   value(edit parser)
   parsed = parser.finish(:document)
 
   Console.print(parsed.root.outline(index => "{tokens[index].character}"))
   for diagnostic in parsed.diagnostics {
-    Console.print("token {diagnostic.span.start}: {diagnostic.problem}")
+    Console.print("{diagnostic.span.start}..{diagnostic.span.end}: {diagnostic.problem}")
   }
 }
 ```
 ```text
-(document (array [ 1 <error ( 3 , 4 )> , (array [ 2 , <missing a value> <missing ]>) <missing ]>))
-token 2: expected ,
-token 11: expected a value
+(document (array [ 1 <error ( 3 , 4 )> , (array [ ]) , (array [ 2 , <missing a value> <missing ]>) <missing ]>))
+2..7: expected ,
+8..10: an array can't be empty
+14..14: expected a value
 ```
 
 demo/ has a larger grammar, with statements, blocks, calls and operator precedence, and turns its
@@ -82,7 +86,8 @@ diagnostics into lines and columns. Build it with `stet build demo/main.stet -o 
 | `expect_token(kind, followed_by)` | Accepts that token, and recovers if something else is next. |
 | `expect_start(starts, description, followed_by)` | Recovers in the same way, but leaves the token for you to parse. |
 | `list(shape, parse_item)` | Parses repeated items, with or without a separator. `ListShape` has the options. |
-| `report(message)` | Adds an error of your own. |
+| `report(message)` | Adds an error of your own, in the gap before the next token. |
+| `report_from(checkpoint, message)` | Adds one that covers the tokens from the checkpoint up to the next one. |
 | `finish(kind)` | Returns the root and the diagnostics. Leftover tokens go in an error node. |
 
 A `Node` has a `kind`, a `span` and `children`. Each child is a `:token(index)`, a `:missing(…)`, an
@@ -138,6 +143,18 @@ If a local point has to hold between a construct's own brackets, declare it or b
 isn't between them. A list itself heeds its `until` and separator wherever it meets them, except in
 a group that's skipped whole.
 
+### Errors of your own
+
+Some mistakes show only once a construct has been parsed, such as the empty array above, or the
+demo's `1(2, 3);`, which calls a number. Take a checkpoint before the construct, and give it to
+`report_from` afterward. Any checkpoint of this parse will do, whichever nodes have been opened or
+closed since, and you can go on using it. If no token has been passed since, it's just like `report`.
+
+Your errors follow step 3 like any other: they can be suppressed, and they suppress what follows.
+No position gets two errors, so if an earlier one ends at or after the checkpoint, yours starts just
+past that end. In the demo, `1(2 3);` has `expected ','` at 3..3, and `a number can't be called` at
+4..5.
+
 ### Limits and bugs in a grammar
 
 Input that nests more than `depth_limit` markers and lists deep, 1000 by default, gets a diagnostic
@@ -146,9 +163,10 @@ to go deeper only if it has seen a token, which it then moves past. Brackets tha
 count. Lower the limit where stacks are small, as in a browser.
 
 A marker that you neither close nor abandon is a compile error. Using a kind twice in `pairs`,
-closing markers out of order, using a checkpoint while other markers or lists are open than when it
-was taken, or calling `advance` at the end is a bug in the grammar, and panics. It's also a bug to
-use a checkpoint after `open_at` has made a node across it, but that panics only on some inputs.
+closing markers out of order, opening at a checkpoint while other markers or lists are open than when
+it was taken, or calling `advance` at the end is a bug in the grammar, and panics. It's also a bug to
+open at a checkpoint after `open_at` has made a node across it, or to use one from another parse, but
+those panic only on some inputs.
 
 ## What's proved
 
@@ -166,6 +184,10 @@ These hold for any input, any pairs or none, and any order of calls:
   depth limit, and they then record something as missing.
 - Diagnostics are in order, and no two share a position. An error isn't reported if no token has been
   accepted since the last one. No later call withdraws or shortens a diagnostic.
+- `report` and `report_from` change nothing but the diagnostics, so not the tree or the next token.
+  They leave the earlier diagnostics as they are, and add one with your message unless the last one
+  ends at the next token. Its span runs up to the next token: for `report_from`, from the checkpoint
+  or from just past the last diagnostic, whichever is later.
 - `finish` skips only the tokens that your grammar left.
 - Every missing token and error node lies within a diagnostic, and so does the place where
   `expect_token` or `expect_start` met a mismatch.
@@ -208,12 +230,13 @@ trying.
 Generated grammars are run on generated input, with and without pairs, and compared with a plain
 model. That covers which node each token goes in, what diagnostics say, what a list records when its
 input is wrong, and how parsing goes on past the depth limit. It also covers that a grammar which
-uses its markers and checkpoints properly never panics, and that one which uses a checkpoint in
-another node always does.
+uses its markers and checkpoints properly never panics, even if it reports from any earlier
+checkpoint, and that one which opens at a checkpoint in another node always does.
 
 `walk`, `outline`, empty items and the panics above, such as for a kind that's used twice, have
 example tests. The demo's grammar is tried on generated programs, which get no errors when they're
-correct. That it ends, and that deep input doesn't overflow the stack, is only tested.
+correct. Which calls it refuses, that it ends, and that deep input doesn't overflow the stack, are
+only tested.
 
 test/large.stet parses inputs of a million tokens, which take about 0.1 s each at most, with
 brackets that nest deeply or fail to pair. That the time is in proportion to the input is only
