@@ -170,54 +170,61 @@ those panic only on some inputs.
 
 ## What's proved
 
-These hold for any input, any pairs or none, and any order of calls:
+These hold for any input, any pairs or none, and any order of calls. Unless a rule says so, it
+doesn't rule out a panic.
 
 - Every token is in the tree exactly once, in order, and each node holds just the tokens of its span.
 - The groups that the parser finds are just those that are defined above.
 - No call goes back, or skips an ordinary resuming point of an open construct. It skips a local one
-  only as part of a group that opened after it was declared. For `list`, see below.
+  only inside a group that opened after it was declared, or as that group's closing bracket. The
+  rest of the group needn't be skipped: in the demo, `f(a; b);` skips just the first `;`. For `list`,
+  see below.
 - An error node that has a group's opening bracket has the whole group, unless that holds an
   ordinary resuming point of a construct that was open.
 - `expect_token` and `expect_start` skip what you want, or `followed_by`, only inside a group that
   they skip whole.
-- Those two only give up at `followed_by`, a resuming point that holds there, the end or beyond the
-  depth limit, and they then record something as missing.
-- Diagnostics are in order, and no two share a position. An error isn't reported if no token has been
-  accepted since the last one. No later call withdraws or shortens a diagnostic.
+- Those two give up only at `followed_by`, at a resuming point that holds there, at the end, or
+  beyond the depth limit. They then record something as missing.
+- Diagnostics are in order, and no two share a position. A span's end counts as one, so after 0..1
+  the next starts at 2 or later. An error isn't reported if no token has been accepted since the last
+  one. No later call withdraws or shortens a diagnostic.
 - `report` and `report_from` change nothing but the diagnostics, so not the tree or the next token.
-  They leave the earlier diagnostics as they are, and add one with your message unless the last one
-  ends at the next token. Its span runs up to the next token: for `report_from`, from the checkpoint
-  or from just past the last diagnostic, whichever is later.
+  They leave the earlier diagnostics as they are, and add one with your message unless it would be a
+  follow-on error. Its span runs up to the next token. For `report_from`, it starts at the
+  checkpoint or at the last diagnostic's end plus one, whichever is later, so it can be empty.
 - `finish` skips only the tokens that your grammar left.
 - Every missing token and error node lies within a diagnostic, and so does the place where
   `expect_token` or `expect_start` met a mismatch.
 - Within the depth limit, `expect_token` and `eat` accept the wanted token with no error if it's
   next. Opening and ending a marker adds no error.
-- `peek`, `is_at`, `is_at_any` and `is_at_end` show the tokens that are coming. They hide them only
-  beyond the depth limit and after a diagnostic. Once a token is accepted or skipped there, they hide
-  all of them until the grammar is back within the limit.
-- A list's step, which moves to its next item, never goes to one that begins at or before the last,
-  or at a token in `until`.
-- `expect_token`, `expect_start` and a list's step never panic, if your `kind` doesn't.
+- `peek`, `is_at`, `is_at_any` and `is_at_end` show the tokens that are coming. But once a token is
+  accepted or skipped beyond the depth limit, they show none until the grammar is back within the
+  limit. That never happens without a diagnostic.
+- When a list looks for its next item, the one that it finds begins later than the last one did, and
+  not at a token in `until`.
+- That search, `expect_token` and `expect_start` never panic, if your `kind` doesn't.
 
 What `list` does depends on its item function. These are proved for the demo's grammar and for every
 scripted grammar, which is described below:
 
 - Neither a list nor its items skip its `until`, its separator, its `resume_at`, or a resuming point
-  of an enclosing construct, except a local one as part of a group that opened after the list began.
-  It leaves the declarations as it found them.
+  of an enclosing construct. Local ones have the same exception as above, so an enclosing construct's
+  can be skipped in a group that opened before the list began.
+- It leaves the resuming points as it found them.
 - It stops only at the end, at a resuming point, at its `until` or separator, or after a diagnostic
   beyond the depth limit.
 
 A scripted grammar (proved.stet) is any nesting of the parser's calls, with choices by `peek`, lists
 inside lists, local resuming points, abandoned markers and checkpoints that are used many times. It
-can be of any depth, but a rule in it can't call itself. For each one, on any input:
+can be of any depth, but a rule in it can't call itself, and it's done with a checkpoint before it
+uses an earlier one. For each one, on any input:
 
 - It ends, even if a list's item function consumes nothing.
 - Input that matches it, within the depth limit, gets no diagnostic, missing token or error node.
-  matching.stet says what matching means. An item has to have at least one token, and a list has to
-  be followed by one of `until`, the end, or a resuming point that it doesn't take for its own. It
-  takes its separator, and an item's start if an item may come next or its `resume_at` has that kind.
+  matching.stet says what matching means. The grammar mustn't report an error of its own, and each
+  item has to have a token. A list has to be followed by one of `until`, the end, or a resuming point
+  that the list doesn't take for itself. A list takes its separator. It also takes a token that can
+  begin an item, if an item may come next or that kind is in its `resume_at`.
 
 The proofs are made for the demo's tokens and the scripts', and not for yours. You needn't prove
 anything to use the kit. To rely on a rule, claim it of your own function, and give each of your
@@ -231,7 +238,8 @@ Generated grammars are run on generated input, with and without pairs, and compa
 model. That covers which node each token goes in, what diagnostics say, what a list records when its
 input is wrong, and how parsing goes on past the depth limit. It also covers that a grammar which
 uses its markers and checkpoints properly never panics, even if it reports from any earlier
-checkpoint, and that one which opens at a checkpoint in another node always does.
+checkpoint, and that one which opens at a checkpoint in another node always does. It doesn't cover
+opening at one checkpoint and then at a later one that was already taken, which can panic (REVIEWS.md).
 
 `walk`, `outline`, empty items and the panics above, such as for a kind that's used twice, have
 example tests. The demo's grammar is tried on generated programs, which get no errors when they're
