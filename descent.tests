@@ -65,6 +65,40 @@ test "a node that's opened at a checkpoint holds the errors since then" {
   expect parsed("?+1", sum) == "(root (sum <error ?> <missing 1> + 1)) | 0..1 expected 1"
 }
 
+// Makes `left` only after taking the checkpoint at which it ends, and then makes `right` from that.
+fn left_and_right(edit parser: LetterParser, left: Str, right: Str) {
+  first = parser.checkpoint()
+  for kind in left.chars { parser.expect_token(kind, followed_by: ['b']) }
+  second = parser.checkpoint()
+  parser.close(parser.open_at(first), "left")
+  for kind in right.chars { parser.expect_token(kind, followed_by: ['c']) }
+  parser.close(parser.open_at(second), "right")
+}
+
+fn a_then_b(source: Str) -> Text {
+  parsed(source, (edit parser) => left_and_right(edit parser, "a", "b"))
+}
+
+test a_then_b {
+  "ab"  => "(root (left a) (right b))"
+  "?ab" => "(root (left <error ?> a) (right b)) | 0..1 expected a"
+  "?b"  => "(root (left <error ?> <missing a>) (right b)) | 0..1 expected a"
+}
+
+fn aa_then_bc(source: Str) -> Text {
+  parsed(source, (edit parser) => left_and_right(edit parser, "aa", "bc"))
+}
+
+test aa_then_bc {
+  "aabc" => "(root (left a a) (right b c))"
+  "aac"  => "(root (left a a) (right <missing b> c)) | 2..2 expected b"
+}
+
+test "two checkpoints with nothing between them are one place" {
+  expect parsed("b", (edit parser) => left_and_right(edit parser, "", "b"))
+    == "(root (right (left) b))"
+}
+
 fn panics(grammar: fn(edit LetterParser)) -> Bool {
   sim.allow_panics(1)
   _ = tasks.isolated(() => parsed("abcd", grammar)) catch _ { return true }
