@@ -20,6 +20,8 @@
    group lands in one error node.
 8. Parsing takes time roughly in proportion to the tokens, however the brackets nest or fail to pair.
 9. Reporting an error of my own never changes the tree, or which token comes next.
+10. If I use markers and checkpoints as documented, no input makes the parser panic, and a node that I
+    open at a checkpoint holds just what came after it.
 
 ## Other rules that a user would notice
 
@@ -39,6 +41,12 @@
   followed by that token.
 - A list can't declare extra local resuming points: its `resume_at` is always ordinary. A marker around
   the list does that job.
+
+### Checkpoints
+- A node is across a checkpoint only if it holds a token, a missing token or an error node from each
+  side of it. Empty nodes don't count, since the input decides which nodes are empty.
+- So if only empty nodes lie between a checkpoint and the end of a node around it, the checkpoint is at
+  that end. Failing that, the same goes for the node's start.
 
 ### Errors from a checkpoint
 - Any checkpoint of this parse will do, any number of times, whichever nodes have been opened or closed

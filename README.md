@@ -155,6 +155,13 @@ No position gets two errors, so if an earlier one ends at or after the checkpoin
 past that end. In the demo, `1(2 3);` has `expected ','` at 3..3, and `a number can't be called` at
 4..5.
 
+### Checkpoints
+
+A node that you open at a checkpoint holds just what came after it. You can keep several
+checkpoints, and open at them in any order. One stays good, on any input, while the same markers and
+lists are open and no node has been made across it. A node that begins or ends there isn't across
+it. Two checkpoints with nothing between them are one place.
+
 ### Limits and bugs in a grammar
 
 Input that nests more than `depth_limit` markers and lists deep, 1000 by default, gets a diagnostic
@@ -238,8 +245,9 @@ Generated grammars are run on generated input, with and without pairs, and compa
 model. That covers which node each token goes in, what diagnostics say, what a list records when its
 input is wrong, and how parsing goes on past the depth limit. It also covers that a grammar which
 uses its markers and checkpoints properly never panics, even if it reports from any earlier
-checkpoint, and that one which opens at a checkpoint in another node always does. It doesn't cover
-opening at one checkpoint and then at a later one that was already taken, which can panic (REVIEWS.md).
+checkpoint, and that one which opens at a checkpoint in another node always does. Other generated
+grammars open at their checkpoints in any order, to see that each node holds just what came after its
+checkpoint.
 
 `walk`, `outline`, empty items and the panics above, such as for a kind that's used twice, have
 example tests. The demo's grammar is tried on generated programs, which get no errors when they're

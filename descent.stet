@@ -10,7 +10,7 @@ part recovery, lists
 import ./diagnostics { Reporter }
 import ./groups { group_last }
 import ./nesting { Nesting }
-import ./tree { Builder }
+import ./tree { Builder, Place }
 
 pub type Span = tree.Span
 pub type Element<K: Owned, N: Owned> = tree.Element<K, N>
@@ -86,7 +86,7 @@ pub unique type Marker { depth: Size } must finish
 
 // A place among the children of the innermost node, at which you can later begin a node or an
 // error.
-pub type Checkpoint { construct: Size, child: Size, position: Size }
+pub type Checkpoint { construct: Size, place: Place, position: Size }
 
 pub data Parsed<K: Owned, N: Owned> { root: Node<K, N>, diagnostics: List<Diagnostic<K>> }
 
@@ -195,16 +195,13 @@ pub fn Parser.open(
 pub fn Parser.checkpoint(self) -> Checkpoint {
   claim result.position == @position()
 
-  Checkpoint {
-    construct: @nesting.innermost_id(),
-    child: @builder.pending.size,
-    position: @position(),
-  }
+  Checkpoint { construct: @nesting.innermost_id(), place: @builder.place(), position: @position() }
 }
 
 // Like `open`, but the node also holds all that was parsed since the checkpoint, as a binary
 // expression holds its left operand. A checkpoint can be used many times, as long as the same
-// markers are open as when it was taken, and no node has since been closed across it.
+// markers are open as when it was taken, and no node has since been closed across it. A node that
+// begins or ends there isn't across it.
 pub fn Parser.open_at(
   edit self,
   checkpoint: Checkpoint,
@@ -214,15 +211,16 @@ pub fn Parser.open_at(
   claim @has_entered(resume_at, resume_locally_at, old self)
   claim @position() == (old self).position() and @has_same_errors(old self)
 
-  if not @is_among_children(checkpoint) { panic("the checkpoint isn't in the innermost node") }
-  @nesting.enter(checkpoint.child, resume_at, resume_locally_at, @position())
+  first_child = @child_at(checkpoint) else panic("the checkpoint isn't in the innermost node")
+  @nesting.enter(first_child, resume_at, resume_locally_at, @position())
   Marker { depth: @nesting.depth() }
 }
 
-fn Parser.is_among_children(self, checkpoint: Checkpoint) -> Bool {
-  checkpoint.construct == @nesting.innermost_id()
-    and @nesting.first_child() <= checkpoint.child <= @builder.pending.size
-    and @builder.start_of(checkpoint.child) == checkpoint.position
+// Returns the index, among the builder's pending elements, of the first one after the checkpoint.
+fn Parser.child_at(self, checkpoint: Checkpoint) -> Size? {
+  if checkpoint.construct != @nesting.innermost_id() { return none }
+  child = @builder.child_at(checkpoint.place, @nesting.first_child())
+  if @builder.start_of(child) == checkpoint.position { child } else { none }
 }
 
 // Ends the innermost node, which holds all that was parsed since it was opened.

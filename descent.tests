@@ -99,6 +99,38 @@ test "two checkpoints with nothing between them are one place" {
     == "(root (right (left) b))"
 }
 
+// Wraps an optional m, and then that with the a before it, and then opens a node where both end.
+fn nodes_that_end_together(edit parser: LetterParser) {
+  first = parser.checkpoint()
+  parser.expect_token('a')
+  second = parser.checkpoint()
+  _ = parser.eat('m')
+  third = parser.checkpoint()
+  parser.close(parser.open_at(second), "mark")
+  parser.close(parser.open_at(first), "left")
+  parser.expect_token('b')
+  parser.close(parser.open_at(third), "right")
+}
+
+// Wraps an optional m, and then opens nodes at the checkpoints from before and after it did so.
+fn nodes_that_begin_together(edit parser: LetterParser) {
+  first = parser.checkpoint()
+  _ = parser.eat('m')
+  second = parser.checkpoint()
+  parser.close(parser.open_at(first), "mark")
+  third = parser.checkpoint()
+  parser.expect_token('b')
+  parser.close(parser.open_at(second), "inner")
+  parser.close(parser.open_at(third), "outer")
+}
+
+test "a node that happens to be empty doesn't spoil a checkpoint" {
+  expect parsed("amb", nodes_that_end_together) == "(root (left a (mark m)) (right b))"
+  expect parsed("ab", nodes_that_end_together) == "(root (left a (mark)) (right b))"
+  expect parsed("mb", nodes_that_begin_together) == "(root (mark m) (outer (inner b)))"
+  expect parsed("b", nodes_that_begin_together) == "(root (outer (inner (mark) b)))"
+}
+
 fn panics(grammar: fn(edit LetterParser)) -> Bool {
   sim.allow_panics(1)
   _ = tasks.isolated(() => parsed("abcd", grammar)) catch _ { return true }
@@ -163,6 +195,18 @@ test "a checkpoint that a node has closed across is refused" {
     parser.close(marker, "pair")
     parser.advance()
     parser.abandon(parser.open_at(inside))
+  })
+}
+
+test "a checkpoint that a node from an earlier one has been made across is refused" {
+  wanted = each('a', 'x')
+  expect panics((edit parser) => {
+    first = parser.checkpoint()
+    parser.expect_token(wanted, followed_by: ['a'])
+    second = parser.checkpoint()
+    parser.advance()
+    parser.close(parser.open_at(first), "pair")
+    parser.abandon(parser.open_at(second))
   })
 }
 

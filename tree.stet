@@ -87,22 +87,44 @@ pub fn Node.outline<K: Owned + Shown, N: Owned + Shown>(self, text_of: fn(Size) 
   text + ")".repeat(unclosed)
 }
 
+// A place in the tree, by what comes before it. Unlike an index among a node's children, this stays
+// the same when some of those are made into a node. A leaf is any element but a node.
+internal data Place { leaves: Int, empty_nodes: Size }
+
+Place is Ordered
+
 // Holds the elements that have no parent yet. `position` is the first token that isn't among them.
 internal type Builder<K: Owned, N: Owned> {
   pub readonly position: Size = 0,
   pub readonly pending: List<Element<K, N>> = [],
+
+  // The place at which each pending element begins.
+  places: List<Place> = [],
+  empty_nodes: Size = 0,
+
+  // How many fewer elements are pending because several were made into one node.
+  merged: Size = 0,
 }
+  claim @places.size == @pending.size
   claim leaves(@pending) == range_list(0, @position)
   claim every i, element in @pending { start_index(element) == leaves(@pending[..i]).size }
 
 internal fn Builder.new() -> Builder<K, N> { Builder {} }
 
+// The place after all that has been added. Leaves have no counter of their own, since recovery adds
+// them, and couldn't then be proved never to overflow it.
+internal fn Builder.place(self) -> Place {
+  Place { leaves: @pending.size + @merged - @empty_nodes, empty_nodes: @empty_nodes }
+}
+
 internal fn Builder.add_token(edit self) {
+  @places.push(@place())
   @pending.push(:token(@position))
   @position += 1
 }
 
 internal fn Builder.add_missing(edit self, take expected: Expected<K>) {
+  @places.push(@place())
   @pending.push(:missing(Missing { position: @position, expected }))
 }
 
@@ -110,6 +132,7 @@ internal fn Builder.add_missing(edit self, take expected: Expected<K>) {
 internal fn Builder.add_error(edit self, end: Size) {
   require end > @position
 
+  @places.push(@place())
   @pending.push(:error(Span { start: @position, end }))
   @position = end
 }
@@ -122,11 +145,33 @@ internal fn Builder.start_of(self, child: Size) -> Size {
   if child < @pending.size { @pending[child].span().start } else { @position }
 }
 
+// Returns the index of the first pending element that comes after this place, from `first` on.
+//
+// Whether a node is empty depends on the input, so an empty one mustn't trap a place inside the
+// node around it. If only empty nodes lie between the place and that node's start, it's the start.
+internal fn Builder.child_at(self, place: Place, first: Size) -> Size {
+  require first <= @pending.size
+  claim first <= result <= @pending.size
+
+  child = first + @places[first..].partition_point(each => each < place)
+  next = @places.get(child) else @place()
+  is_at_start = child > first and @places[child - 1].leaves == place.leaves
+  if is_at_start and place.leaves < next.leaves { child - 1 } else { child }
+}
+
 // Moves the pending elements from `first_child` on into a new node, which takes their place.
 internal fn Builder.wrap(edit self, first_child: Size, take kind: N) {
   require first_child <= @pending.size
 
   span = Span { start: @start_of(first_child), end: @position }
+  if first_child == @pending.size {
+    @places.push(@place())
+    @empty_nodes += 1
+  } else {
+    @places.truncate(first_child + 1)
+    @merged += @pending.size - @places.size
+  }
+
   children = @pending.split_off(first_child)
   @pending.push(:node(Node { kind, span, children }))
 }
