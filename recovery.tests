@@ -98,6 +98,19 @@ test "with no token since the checkpoint, the error is in the gap before the nex
   expect outline == "(root a b) | 1..1 wrong"
 }
 
+// Accepts a token, and reports it if it's an x.
+fn anything_but_x(edit parser: LetterParser) {
+  start = parser.checkpoint()
+  is_x = parser.is_at('x')
+  parser.advance()
+  if is_x { parser.report_from(start, "no x") }
+}
+
+test "tokens that are left after the grammar's own error get their own" {
+  expect parsed("xaaaa", anything_but_x)
+    == "(root x <error a a a a>) | 0..1 no x | 1..5 expected the end of the input"
+}
+
 // Parses "ab(cd);", and reports all from the ( to the ) as wrong.
 fn refused_group(edit parser: LetterParser) {
   parser.expect_token('a', followed_by: ['b'])

@@ -336,6 +336,16 @@ test "a call of a number shares no position with another error" {
   expect errors("1(2") == ["3: expected ')'"]
 }
 
+test "a mistake just after a call of a number gets its own error" {
+  expect errors_with_spans("1(2) let y = 1;")
+    == ["1:1: {number_called} 0..4", "1:6: expected ';' 4..4"]
+  expect errors_with_spans("1(2) $;") == ["1:1: {number_called} 0..4", "1:6: expected ';' 4..5"]
+}
+
+test "a call of a number isn't reported just after another error" {
+  expect errors_with_spans("1(2;") == ["1:4: expected ')' 3..3"]
+}
+
 test "each of many calls of a number is reported" {
   diagnostics = parse(lexer.tokenize("1(2); ".repeat(200_000))).diagnostics
   expect diagnostics.size == 200_000
