@@ -54,8 +54,8 @@ fn counting_back<Item: Copy + Owned>(items: [Item], steps: u8) -> Item {
   items[items.size - 1 - Int(steps) % items.size]
 }
 
-// What a run of the real parser has gathered so far.
-data Trail { log: Log = [], checkpoints: List<Checkpoint> = [] }
+// What a run of the real parser has gathered so far. In a silent one, the rules report nothing.
+data Trail { log: Log = [], checkpoints: List<Checkpoint> = [], is_silent: Bool = false }
 
 fn view(parser: LetterParser) -> Text {
   ahead = [0, 1, 2].map(distance => "{parser.peek(distance) else '$'}").join("")
@@ -90,6 +90,7 @@ fn run(edit parser: LetterParser, rules: [Rule], edit trail: Trail) {
         if is_found { parser.advance() }
         trail.log.push("{is_found}")
       }
+      :report | :report_from(_) if trail.is_silent => {}
       :report => parser.report("wrong")
       :report_from(steps) => parser.report_from(counting_back(trail.checkpoints, steps), "bad")
       :node(construct) => {
@@ -386,6 +387,34 @@ test "errors from checkpoints among accepted tokens are the model's" (
   var rules = List<Rule>()
   for (rule, steps) in rounds { rules.extend([rule, :advance_two, :report_from(steps)]) }
   expect_agreement(input, rules)
+}
+
+// Accepts two tokens after each rule, and can then report all that it has parsed since the last
+// two.
+fn kit_errors(input: [Kind], rules: [Rule], depth_limit: Size, is_reporting: Bool) -> List<Text> {
+  outline = parsed(input.map(kind => kind.name).join(""), (edit parser) => {
+    var trail = Trail { is_silent: true }
+    for rule in rules {
+      start = parser.checkpoint()
+      run(edit parser, [rule], edit trail)
+      if parser.peek(1) is none { continue }
+      run(edit parser, [:advance_two], edit trail)
+      if is_reporting { parser.report_from(start, "own") }
+    }
+  }, depth_limit)
+
+  outline.split('|').map(part => copy part.trim()).filter(part => not part.ends_with("own"))
+}
+
+// This doesn't use the model, which shares the kit's idea of a follow-on error.
+test "errors of the grammar's own that cover a token never hide or move one of the kit's" (
+  input: [Kind; 24],
+  rules: List<Rule>,
+) {
+  for depth_limit in [0, 1, default_depth_limit] {
+    expect kit_errors(input, rules, depth_limit, is_reporting: true)
+      == kit_errors(input, rules, depth_limit, is_reporting: false)
+  }
 }
 
 // Generated grammars nest only a few levels deep, so the limit has to be low for them to meet it.
