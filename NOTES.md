@@ -13,7 +13,8 @@
 2. Recovery never skips an ordinary resuming point, and skips a local one only as part of a group that
    opened after it was declared.
 3. A list always advances or stops, even if my item function consumes nothing.
-4. No position gets more than one error, and follow-on errors aren't reported.
+4. No position gets more than one error: diagnostics are in order, none starts before the previous one
+   ends, and no two start at the same position. Follow-on errors aren't reported.
 5. Suppression never hides a mistake: whatever is missing or skipped lies within a diagnostic.
 6. Input that matches my grammar, within the depth limit, gets no diagnostic, missing token or error node.
 7. When recovery skips the opening bracket of a group that holds no ordinary resuming point, the whole
@@ -29,13 +30,14 @@
 - "No position gets more than one error" is about diagnostics. After `((1`, the tree has two missing
   `)` at the end, so that each node is complete, and there is one diagnostic.
 - An error suppresses the ones that follow until the grammar accepts one token. Tokens that recovery
-  skips don't count.
+  skips don't count. But an author's error that was reported and covers a token suppresses only the
+  author's next ones. The kit's next error gets its own diagnostic, and the author's span doesn't grow.
 - Input may nest as deep as `depth_limit`, which is 1000 unless the caller sets it. Going past it is a
   diagnostic, and the tree is still complete.
 - Going too deep doesn't silence later errors, since that would hide real mistakes in the rest of the
   file. So a closing bracket that's left over, and isn't skipped with its group, can cause another.
 - A too-deep error doesn't replace the one just before it. So if the limit is met straight after
-  another error, no message mentions the limit.
+  an error that suppresses it, no message mentions the limit.
 - A list gets its separator even if an enclosing construct also resumes at it, and even with no item
   before it, so that `f(g(,1))` has one error. So an empty list, or a trailing separator, can't be
   followed by that token.
@@ -53,8 +55,8 @@
   since. One from another parse is a bug in the grammar, which panics only if it's past the next token.
 - It's suppressed like any other error if no token has been accepted since the last one. So the demo's
   `1(2` gets only `expected ')'`.
-- It suppresses the errors that follow like any other, and grows over what they skip. So the demo's
-  `1(2) $;` has one diagnostic, which covers the `$` too.
+- Whether it covers a token is judged once, by the span that it's reported with. An empty one goes on
+  suppressing the kit's errors even when it has grown over what they skip.
 - The demo refuses only the call whose callee is the number itself, so `1(2)(3);` has one error.
 
 ### Brackets
@@ -85,5 +87,5 @@
   recorded as missing. Brackets that are skipped don't count towards the limit.
 - Past the depth limit, recovery still skips real tokens, and `advance` still accepts them. Skipping
   hides the input as accepting does, but its diagnostic says what was expected.
-- The too-deep diagnostic starts at the token that was accepted. If another error ends just before
-  that token, it counts as a follow-on error and only lengthens that one.
+- The too-deep diagnostic starts at the token that was accepted. If an error that suppresses the
+  kit's ends just before that token, it counts as a follow-on error and only lengthens that one.

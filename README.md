@@ -150,7 +150,11 @@ demo's `1(2, 3);`, which calls a number. Take a checkpoint before the construct,
 `report_from` afterward. Any checkpoint of this parse will do, whichever nodes have been opened or
 closed since, and you can go on using it. If no token has been passed since, it's just like `report`.
 
-Your errors follow step 3 like any other: they can be suppressed, and they suppress what follows.
+Your error is suppressed if no token has been accepted since the last error of any sort, so `1(2;`
+gets only `expected ')'`. If it's reported and covers a token, the parser hasn't lost its place. So
+it never grows, and the kit's next error gets its own diagnostic: `1(2) $;` also has `expected ';'`.
+One with an empty span suppresses what follows, as in step 3.
+
 No position gets two errors, so if an earlier one ends at or after the checkpoint, yours starts just
 past that end. In the demo, `1(2 3);` has `expected ','` at 3..3, and `a number can't be called` at
 4..5.
@@ -192,9 +196,11 @@ doesn't rule out a panic.
   they skip whole.
 - Those two give up only at `followed_by`, at a resuming point that holds there, at the end, or
   beyond the depth limit. They then record something as missing.
-- Diagnostics are in order, and no two share a position. A span's end counts as one, so after 0..1
-  the next starts at 2 or later. An error isn't reported if no token has been accepted since the last
-  one. No later call withdraws or shortens a diagnostic.
+- Diagnostics are in order, none starts before an earlier one ends, and no two start at the same
+  position. No later call withdraws or shortens one.
+- A mismatch in `expect_token` or `expect_start` gets one new diagnostic, and leaves the earlier ones
+  as they are, if a token has been accepted since the last error, or that error was yours and covered
+  a token. For a list, `finish` and the depth limit, that's only tested.
 - `report` and `report_from` change nothing but the diagnostics, so not the tree or the next token.
   They leave the earlier diagnostics as they are, and add one with your message unless it would be a
   follow-on error. Its span runs up to the next token. For `report_from`, it starts at the

@@ -20,37 +20,59 @@ pub Problem<K: Owned + Shown> is Shown {
 // `span.start`, or at the end of the input.
 pub data Diagnostic<K: Owned> { span: Span, problem: Problem<K> }
 
-internal type Reporter<K: Owned> { pub readonly diagnostics: List<Diagnostic<K>> = [] }
+internal type Reporter<K: Owned> {
+  pub readonly diagnostics: List<Diagnostic<K>> = [],
+
+  // The last diagnostic is the grammar's own, and covered a token when it was reported. So the
+  // parser hadn't lost its place, and the kit's next error isn't a follow-on error.
+  pub readonly has_kept_place: Bool = false,
+}
   claim are_apart(@diagnostics)
+  claim if @has_kept_place {
+    @diagnostics.last() is some(last) and last.span.start < last.span.end
+  }
 
 internal fn Reporter.new() -> Reporter<K> { Reporter {} }
 
-// Records a problem. If it begins where the last one ended, then no token has been accepted since,
-// so it's a follow-on error and only lengthens the last one.
+// Records an error of the kit's. If it begins where the last one ended, then no token has been
+// accepted since, so unless the parser has kept its place, it only lengthens the last one.
 internal fn Reporter.report(edit self, span: Span, take problem: Problem<K>) {
   proved require @reach() <= span.start
-  claim @reach() == span.end and covers(@diagnostics, span)
+  claim @reach() == span.end and covers(@diagnostics, span) and not @has_kept_place
   claim covers_all(@diagnostics, old @diagnostics)
 
   // Any other error is reported as it was given, and the earlier ones are left alone.
-  claim if (old self).reach() < span.start {
+  claim if (old self).reach() < span.start or old @has_kept_place {
     identical(@diagnostics, old @diagnostics + [Diagnostic { span, problem: old problem }])
   } else {
     @diagnostics.size == old @diagnostics.size
   }
 
-  if edit @diagnostics.last() is some(last) and last.span.end == span.start {
+  if not @has_kept_place
+      and edit @diagnostics.last() is some(last)
+      and last.span.end == span.start {
     last.span.end = span.end
   } else {
     @diagnostics.push(Diagnostic { span, problem })
   }
+
+  @has_kept_place = false
 }
 
-// Returns the part of the span that lies past every diagnostic so far. If no part does, it returns
-// the empty span at its end, which `report` takes for a follow-on error.
-internal fn Reporter.clear_of_errors(self, span: Span) -> Span {
-  last = @diagnostics.last() else return span
-  Span { start: (last.span.end + 1).clamp(span.start, span.end), end: span.end }
+// Records an error of the grammar's, over the part of the span that's past every diagnostic so far.
+// If no token has been accepted since the last one, it's a follow-on error, and is dropped.
+internal fn Reporter.report_custom(edit self, span: Span, message: Str) {
+  proved require @reach() <= span.end
+  claim @reach() == span.end and covers_all(@diagnostics, old @diagnostics)
+
+  var start = span.start
+  if @diagnostics.last() is some(last) {
+    if last.span.end == span.end { return }
+    start = max(start, last.span.end + 1)
+  }
+
+  @diagnostics.push(Diagnostic { span: Span { start, end: span.end }, problem: :custom(message) })
+  @has_kept_place = start < span.end
 }
 
 internal fn Reporter.finish(take self) -> List<Diagnostic<K>> { take @diagnostics }
@@ -60,11 +82,12 @@ internal spec fn Reporter.reach(self) -> Int {
   if @diagnostics.size == 0 { -1 } else { @diagnostics[@diagnostics.size - 1].span.end }
 }
 
-// The diagnostics are in order, and no two share a position, even at their ends.
+// The diagnostics are in order, none starts before an earlier one ends, and no two start together.
 pub spec fn are_apart<K: Owned>(diagnostics: [Diagnostic<K>]) -> Bool {
   every later in 0..diagnostics.size {
     every earlier in 0..later {
-      diagnostics[earlier].span.end < diagnostics[later].span.start
+      diagnostics[earlier].span.end <= diagnostics[later].span.start
+        and diagnostics[earlier].span.start < diagnostics[later].span.start
     }
   }
 }

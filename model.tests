@@ -150,6 +150,7 @@ type Model {
   log: Log = [],
   checkpoints: List<Size> = [],
   is_suppressing: Bool = false,
+  is_suppressing_own: Bool = false,
   is_cut_off: Bool = false,
 }
 
@@ -172,7 +173,7 @@ fn Model.accept(edit self) {
     @errors[@errors.size - 1].1 = @at + 1
     @is_cut_off = true
   } else {
-    @is_suppressing = false
+    (@is_suppressing, @is_suppressing_own) = (false, false)
   }
 
   @at += 1
@@ -187,12 +188,12 @@ fn Model.leave(edit self) {
 
 fn Model.complain(edit self, message: Str) {
   if not @is_suppressing { @errors.push((@at, @at, message)) }
-  @is_suppressing = true
+  (@is_suppressing, @is_suppressing_own) = (true, true)
 }
 
 // Widens a new error back towards the checkpoint, over positions that have no other error.
 fn Model.complain_from(edit self, checkpoint: Size, message: Str) {
-  if @is_suppressing { return }
+  if @is_suppressing_own { return }
   var start = @at
   while start > checkpoint and not @errors.any(error => error.0 <= start - 1 <= error.1) {
     start -= 1
@@ -200,6 +201,7 @@ fn Model.complain_from(edit self, checkpoint: Size, message: Str) {
 
   @complain(message)
   @errors[@errors.size - 1].0 = start
+  if start < @at { @is_suppressing = false }
 }
 
 fn Model.miss(edit self, what: Str) {
@@ -327,7 +329,7 @@ fn Model.run(edit self, rules: [Rule], resume: Resume) {
       }
       :expect_token(kind, follow) => @want(kind.name, [kind], follow, resume)
       :expect_start(starts, follow) => @want("start", starts, follow, resume)
-      :report => @complain("wrong")
+      :report => @complain_from(@at, "wrong")
       :report_from(steps) => @complain_from(counting_back(@checkpoints, steps), "bad")
       :node(construct) => @chain([], [construct], resume)
       :chain(first, constructs) => @chain(first, constructs, resume)

@@ -22,6 +22,9 @@ pub fn Parser.expect_token(edit self, kind: T.Kind, followed_by: [T.Kind] = []) 
   }
 
   claim if not (old self).is_at(kind) { @has_diagnostic_at((old self).position()) }
+  claim if not (old self).is_at(kind) and not (old self).is_suppressing() {
+    @has_new_diagnostic(old self)
+  }
 
   // It skips only as far as it has to.
   claim @has_not_skipped([kind], old self) and @has_not_skipped(followed_by, old self)
@@ -49,6 +52,10 @@ pub fn Parser.expect_start(
   claim result == @is_at_any(starts)
   claim if (old self).is_at_any(starts) { result and identical(self, old self) }
   claim if not (old self).is_at_any(starts) { @has_diagnostic_at((old self).position()) }
+  claim if not (old self).is_at_any(starts) and not (old self).is_suppressing() {
+    @has_new_diagnostic(old self)
+  }
+
   claim @has_not_skipped(starts, old self) and @has_not_skipped(followed_by, old self)
   claim @passes_only_in_groups(starts, (old self).position(), @position())
   claim @passes_only_in_groups(followed_by, (old self).position(), @position())
@@ -63,7 +70,7 @@ pub fn Parser.report(edit self, message: Str) {
   claim @differs_only_in_diagnostics(old self)
   claim @has_reported(message, @position(), old self)
 
-  @reporter.report(Span { start: @position(), end: @position() }, :custom(message))
+  @reporter.report_custom(Span { start: @position(), end: @position() }, message)
 }
 
 // Like `report`, but the error covers the tokens from the checkpoint up to the next token. Any
@@ -71,14 +78,15 @@ pub fn Parser.report(edit self, message: Str) {
 //
 // No position gets two errors. So if an earlier one ends at or after the checkpoint, this one
 // starts just past that end.
+//
+// If it then covers a token, the kit's next error isn't taken for a follow-on error.
 pub fn Parser.report_from(edit self, checkpoint: Checkpoint, message: Str) {
   require checkpoint.position <= @position()
   claim @position() == (old self).position() and @has_diagnostic_at(@position())
   claim @differs_only_in_diagnostics(old self)
   claim @has_reported(message, checkpoint.position, old self)
 
-  span = @reporter.clear_of_errors(Span { start: checkpoint.position, end: @position() })
-  @reporter.report(span, :custom(message))
+  @reporter.report_custom(Span { start: checkpoint.position, end: @position() }, message)
 }
 
 fn Parser.recover(
@@ -222,16 +230,30 @@ pub spec fn Parser.differs_only_in_diagnostics(self, before: Parser<T, N>) -> Bo
   identical(self, Parser { ..before, reporter: @reporter })
 }
 
+// Whether an error of the kit's would now be a follow-on error.
+pub spec fn Parser.is_suppressing(self) -> Bool {
+  @reporter.reach() == @position() and not @reporter.has_kept_place
+}
+
+// The earlier diagnostics are untouched, and one more starts at the token that was next.
+pub spec fn Parser.has_new_diagnostic(self, before: Parser<T, N>) -> Bool {
+  earlier = before.reporter.diagnostics
+  @reporter.diagnostics.size == earlier.size + 1
+    and identical(@reporter.diagnostics[..earlier.size], earlier)
+    and @reporter.diagnostics[earlier.size].span.start == before.position()
+}
+
 // The earlier diagnostics are untouched. Unless the last of them ends at the next token, one has
 // been added with this message. It runs up to the next token, from `from` or from just past the
-// last one.
+// last one, and suppresses the kit's next error only if it's empty.
 pub spec fn Parser.has_reported(self, message: Str, from: Size, before: Parser<T, N>) -> Bool {
   earlier = before.reporter.diagnostics
   start = max(from, before.reporter.reach() + 1)
   if before.reporter.reach() == @position() {
-    identical(@reporter.diagnostics, earlier)
+    identical(@reporter, before.reporter)
   } else {
     start <= @position()
+      and @is_suppressing() == (start == @position())
       and identical(
         @reporter.diagnostics,
         earlier

@@ -111,6 +111,16 @@ test "tokens that are left after the grammar's own error get their own" {
     == "(root x <error a a a a>) | 0..1 no x | 1..5 expected the end of the input"
 }
 
+test "the grammar's own error suppresses its next one, but not the kit's after that" {
+  outline = parsed("x?", (edit parser) => {
+    anything_but_x(edit parser)
+    parser.report("again")
+    parser.expect_token('a')
+  })
+
+  expect outline == "(root x <error ?> <missing a>) | 0..1 no x | 1..2 expected a"
+}
+
 // Parses "ab(cd);", and reports all from the ( to the ) as wrong.
 fn refused_group(edit parser: LetterParser) {
   parser.expect_token('a', followed_by: ['b'])
@@ -138,11 +148,14 @@ test errors_with_refused_group {
   "ab(d);"   => "3..3 expected c | 4..5 wrong"
   "ab(?c);"  => "3..4 expected c | 5..5 expected d | 6..6 wrong"
 
-  // It's suppressed, and suppresses, like any other error.
+  // It's suppressed like any other error.
   "ab(cd;"   => "5..5 expected )"
   "ab(cd?;"  => "5..6 expected )"
-  "ab(cd)"   => "2..6 wrong"
-  "ab(cd)?;" => "2..7 wrong"
+
+  // It suppresses the kit's next error only if it's empty, however far it then grows.
+  "ab(cd)"   => "2..6 wrong | 6..6 expected ;"
+  "ab(cd)?;" => "2..6 wrong | 6..7 expected ;"
+  "ab(c)?"   => "4..4 expected d | 5..6 wrong"
 }
 
 // Parses "{(x)}", where the braces resume at } and the parentheses at ).

@@ -63,7 +63,13 @@ fn expect_sound(tokens: [Token], parsed: Parsed<Kind, Syntax>) {
 
   expect seen == List.filled_by(tokens.size, index => index)
   spans = parsed.diagnostics.map(diagnostic => diagnostic.span)
-  for i in 1..spans.size { expect spans[i - 1].end < spans[i].start }
+  for i in 1..spans.size {
+    expect spans[i - 1].end <= spans[i].start and spans[i - 1].start < spans[i].start
+
+    // The kit's error touches the one before it only if that's the grammar's own.
+    if spans[i - 1].end == spans[i].start { expect parsed.diagnostics[i - 1].problem is :custom(_) }
+  }
+
   expect faults.all(fault => spans.any(span => span.start <= fault.start and fault.end <= span.end))
   expect number_calls.all(call => spans.any(span => span.start <= call.end <= span.end))
   for diagnostic in parsed.diagnostics {
@@ -332,7 +338,6 @@ test "a call of a number shares no position with another error" {
   expect errors_with_spans("1(2(3));") == ["1:3: {number_called} 2..6", "1:8: {number_called} 7..7"]
   expect errors_with_spans("$ 1(2);")
     == ["1:1: expected a statement 0..1", "1:4: {number_called} 2..5"]
-  expect errors_with_spans("1(2) $;") == ["1:1: {number_called} 0..5"]
   expect errors("1(2") == ["3: expected ')'"]
 }
 

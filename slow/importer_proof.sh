@@ -20,7 +20,7 @@ block stet | sed '/^fn main/,$d' > src/main.stet
 cat >> src/main.stet <<'END'
 fn parse(tokens: [Token]) -> descent.Parsed<Char, Syntax> {
   claim every i in 1..result.diagnostics.size {
-    result.diagnostics[i - 1].span.end < result.diagnostics[i].span.start
+    result.diagnostics[i - 1].span.end <= result.diagnostics[i].span.start
   }
 
   var parser = Parser.new(tokens)
