@@ -1,3 +1,4 @@
+import ./descent { ListShape }
 import ./helpers { LetterParser, parsed }
 
 fn assignment(edit parser: LetterParser) {
@@ -104,6 +105,12 @@ fn anything_but_x(edit parser: LetterParser) {
   is_x = parser.is_at('x')
   parser.advance()
   if is_x { parser.report_from(start, "no x") }
+}
+
+test "each of several bad items side by side is underlined" {
+  shape = ListShape<Char> { description: "an item", starts: ['x', 'a'], until: [] }
+  expect parsed("xxxa", (edit parser) => parser.list(shape, anything_but_x))
+    == "(root x x x a) | 0..1 no x | 1..2 no x | 2..3 no x"
 }
 
 test "tokens that are left after the grammar's own error get their own" {

@@ -335,9 +335,10 @@ test "a call of a number is reported in order among other errors" {
 
 test "a call of a number shares no position with another error" {
   expect errors_with_spans("1(2 3);") == ["1:5: expected ',' 3..3", "1:6: {number_called} 4..5"]
-  expect errors_with_spans("1(2(3));") == ["1:3: {number_called} 2..6", "1:8: {number_called} 7..7"]
+  expect errors_with_spans("1(2(3));") == ["1:3: {number_called} 2..6", "1:7: {number_called} 6..7"]
   expect errors_with_spans("$ 1(2);")
-    == ["1:1: expected a statement 0..1", "1:4: {number_called} 2..5"]
+    == ["1:1: expected a statement 0..1", "1:3: {number_called} 1..5"]
+  expect errors_with_spans("a 1(2);") == ["1:3: expected ';' 1..1", "1:4: {number_called} 2..5"]
   expect errors("1(2") == ["3: expected ')'"]
 }
 
