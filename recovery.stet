@@ -86,6 +86,12 @@ pub fn Parser.report_from(edit self, checkpoint: Checkpoint, message: Str) {
   claim @differs_only_in_diagnostics(old self)
   claim @has_reported(message, checkpoint.position, old self)
 
+  // The error covers all of its mistake, unless an earlier one is about some of the same tokens.
+  claim if checkpoint.position < @position() and (old self).has_no_error_from(checkpoint.position) {
+    @reporter.diagnostics.last() is some(added)
+      and added.span == Span { start: checkpoint.position, end: @position() }
+  }
+
   @reporter.report_custom(Span { start: checkpoint.position, end: @position() }, message)
 }
 
@@ -228,6 +234,13 @@ pub spec fn Parser.has_given_up(self, followed_by: [T.Kind]) -> Bool {
 // The tree so far, the next token and all that decides how parsing goes on are as they were.
 pub spec fn Parser.differs_only_in_diagnostics(self, before: Parser<T, N>) -> Bool {
   identical(self, Parser { ..before, reporter: @reporter })
+}
+
+// No diagnostic covers a token from this position on, or lies in the gap before one.
+pub spec fn Parser.has_no_error_from(self, position: Int) -> Bool {
+  every diagnostic in @reporter.diagnostics {
+    diagnostic.span.start < position and diagnostic.span.end <= position
+  }
 }
 
 // Whether an error of the kit's would now be a follow-on error.
