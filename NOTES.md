@@ -1,12 +1,7 @@
 # Notes
 
 ## Open questions about the spec
-- **What should an error from a checkpoint do if its span meets an earlier error?** The ticket gives it
-  the whole span, but no position gets more than one error (rule 4), and that outranks the ticket. So
-  the earlier error stays, and the new one starts one position past its end. In the demo, `1(2 3);`
-  has `expected ','` at 3..3 and `a number can't be called` at 4..5, not 0..5. A span's end counts as
-  one of its positions, so `$ 1(2);` has 0..1 and 2..5, and `1(2(3));` has 2..6 and the empty 7..7.
-  Dropping the new error would hide a real mistake. Giving it the whole span needs rule 4 loosened.
+None.
 
 ## Rules that must always hold
 1. Every token I pass in appears in the tree exactly once, in order, however broken the input is.
@@ -32,6 +27,8 @@
 - An error suppresses the ones that follow until the grammar accepts one token. Tokens that recovery
   skips don't count. But an author's error that was reported and covers a token suppresses only the
   author's next ones. The kit's next error gets its own diagnostic, and the author's span doesn't grow.
+- If an error from a checkpoint meets an earlier one, the earlier one stays, and the new one covers only
+  what's past it. It starts where that one ends, or one token later if that one's span is empty.
 - Input may nest as deep as `depth_limit`, which is 1000 unless the caller sets it. Going past it is a
   diagnostic, and the tree is still complete.
 - Going too deep doesn't silence later errors, since that would hide real mistakes in the rest of the

@@ -155,9 +155,9 @@ gets only `expected ')'`. If it's reported and covers a token, the parser hasn't
 it never grows, and the kit's next error gets its own diagnostic: `1(2) $;` also has `expected ';'`.
 One with an empty span suppresses what follows, as in step 3.
 
-No position gets two errors, so if an earlier one ends at or after the checkpoint, yours starts just
-past that end. In the demo, `1(2 3);` has `expected ','` at 3..3, and `a number can't be called` at
-4..5.
+No position gets two errors. So if yours meets an earlier one, it starts where that ends, or one
+token later if that one's span is empty. In the demo, `a number can't be called` is at 1..5 in
+`$ 1(2);`. In `1(2 3);` it's at 4..5, after `expected ','` at 3..3.
 
 ### Checkpoints
 
@@ -204,7 +204,8 @@ doesn't rule out a panic.
 - `report` and `report_from` change nothing but the diagnostics, so not the tree or the next token.
   They leave the earlier diagnostics as they are, and add one with your message unless it would be a
   follow-on error. Its span runs up to the next token. For `report_from`, it starts at the
-  checkpoint or at the last diagnostic's end plus one, whichever is later, so it can be empty.
+  checkpoint or at the last diagnostic's end, whichever is later, but past the start of that one, so
+  it can be empty. If no earlier diagnostic is about any of its tokens, it covers them all.
 - `finish` skips only the tokens that your grammar left.
 - Every missing token and error node lies within a diagnostic, and so does the place where
   `expect_token` or `expect_start` met a mismatch.

@@ -68,7 +68,9 @@ internal fn Reporter.report_custom(edit self, span: Span, message: Str) {
   var start = span.start
   if @diagnostics.last() is some(last) {
     if last.span.end == span.end { return }
-    start = max(start, last.span.end + 1)
+
+    // No two diagnostics start at one position, so this one starts a token past an empty one.
+    start = max(start, max(last.span.end, last.span.start + 1))
   }
 
   @diagnostics.push(Diagnostic { span: Span { start, end: span.end }, problem: :custom(message) })

@@ -191,13 +191,16 @@ fn Model.complain(edit self, message: Str) {
   (@is_suppressing, @is_suppressing_own) = (true, true)
 }
 
+// Whether an error starts at this token, or covers it.
+fn Model.has_error_at(self, position: Size) -> Bool {
+  @errors.any(((start, end, _)) => start == position or start <= position < end)
+}
+
 // Widens a new error back towards the checkpoint, over positions that have no other error.
 fn Model.complain_from(edit self, checkpoint: Size, message: Str) {
   if @is_suppressing_own { return }
   var start = @at
-  while start > checkpoint and not @errors.any(error => error.0 <= start - 1 <= error.1) {
-    start -= 1
-  }
+  while start > checkpoint and not @has_error_at(start - 1) { start -= 1 }
 
   @complain(message)
   @errors[@errors.size - 1].0 = start

@@ -76,8 +76,8 @@ pub fn Parser.report(edit self, message: Str) {
 // Like `report`, but the error covers the tokens from the checkpoint up to the next token. Any
 // checkpoint of this parse will do, whichever nodes have been opened or closed since.
 //
-// No position gets two errors. So if an earlier one ends at or after the checkpoint, this one
-// starts just past that end.
+// No position gets two errors. So if it meets an earlier one, this one starts where that ends, or
+// one token later if that one's span is empty.
 //
 // If it then covers a token, the kit's next error isn't taken for a follow-on error.
 pub fn Parser.report_from(edit self, checkpoint: Checkpoint, message: Str) {
@@ -261,7 +261,12 @@ pub spec fn Parser.has_new_diagnostic(self, before: Parser<T, N>) -> Bool {
 // last one, and suppresses the kit's next error only if it's empty.
 pub spec fn Parser.has_reported(self, message: Str, from: Size, before: Parser<T, N>) -> Bool {
   earlier = before.reporter.diagnostics
-  start = max(from, before.reporter.reach() + 1)
+  start = match earlier.last() {
+    some(last) if last.span.start == last.span.end => max(from, last.span.end + 1)
+    some(last) => max(from, last.span.end)
+    none => from
+  }
+
   if before.reporter.reach() == @position() {
     identical(@reporter, before.reporter)
   } else {

@@ -149,9 +149,9 @@ test errors_with_refused_group {
   "ab(cd);"  => "2..6 wrong"
   "b(cd);"   => "0..0 expected a | 1..5 wrong"
 
-  // It starts past an error that ends at or after the checkpoint.
+  // It starts where an error that it meets ends, or a token later if that one is empty.
   "a(cd);"   => "1..1 expected b | 2..5 wrong"
-  "a?(cd);"  => "1..2 expected b | 3..6 wrong"
+  "a?(cd);"  => "1..2 expected b | 2..6 wrong"
   "ab(d);"   => "3..3 expected c | 4..5 wrong"
   "ab(?c);"  => "3..4 expected c | 5..5 expected d | 6..6 wrong"
 

@@ -66,8 +66,10 @@ fn expect_sound(tokens: [Token], parsed: Parsed<Kind, Syntax>) {
   for i in 1..spans.size {
     expect spans[i - 1].end <= spans[i].start and spans[i - 1].start < spans[i].start
 
-    // The kit's error touches the one before it only if that's the grammar's own.
-    if spans[i - 1].end == spans[i].start { expect parsed.diagnostics[i - 1].problem is :custom(_) }
+    // Two of the kit's errors never touch, since the second would be a follow-on error.
+    if spans[i - 1].end == spans[i].start {
+      expect parsed.diagnostics[i - 1..=i].any(each => each.problem is :custom(_))
+    }
   }
 
   expect faults.all(fault => spans.any(span => span.start <= fault.start and fault.end <= span.end))
@@ -77,8 +79,8 @@ fn expect_sound(tokens: [Token], parsed: Parsed<Kind, Syntax>) {
     if diagnostic.problem is :too_deep(_) {
       expect accepted.has(start)
     } else if diagnostic.problem is :custom(_) {
-      // It starts at the number, or just past an earlier error.
-      is_cut = spans.any(span => span.end + 1 == start)
+      // It starts at the number, where an earlier error ends, or a token past an empty one.
+      is_cut = spans.any(span => start == span.end + Int(span.start == span.end))
       expect number_calls.any(call => {
         call.start <= start <= call.end <= diagnostic.span.end and (start == call.start or is_cut)
       })
