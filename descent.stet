@@ -10,6 +10,7 @@ part recovery, lists
 import ./diagnostics { Reporter }
 import ./groups { group_last }
 import ./nesting { Nesting }
+import ./obstacles { Obstacles }
 import ./tree { Builder, Place }
 
 pub type Span = tree.Span
@@ -24,9 +25,10 @@ pub type Diagnostic<K: Owned> = diagnostics.Diagnostic<K>
 pub type Groups = groups.Groups
 pub type LocalDeclaration<K: Owned> = nesting.LocalDeclaration<K>
 
-// Your own token type. The parser only ever looks at a token's kind.
+// Your own token type. The parser only ever looks at a token's kind, and uses kinds as the keys of
+// maps.
 pub trait Token {
-  type Kind: Equal + Copy + Owned
+  type Kind: Key + Copy + Owned
   kind(self) -> Self.Kind uses nothing
 }
 
@@ -46,8 +48,8 @@ pub unique type Parser<T: Token, N: Owned> {
   // opened there, so that a token which the grammar has just looked at is still there after `open`.
   is_too_deep: Bool = false,
 
-  // The indexes of tokens that have kept a group from being skipped whole. They only save time.
-  obstacles: List<Size> = [],
+  // The index of the last group that was searched and couldn't be skipped whole.
+  obstacles: Obstacles<T.Kind>,
 }
   claim @groups.fits(@tokens.size)
   claim @reporter.reach() <= @builder.position <= @tokens.size
@@ -116,6 +118,7 @@ pub fn Parser.new(
     reporter: Reporter.new(),
     nesting: Nesting.new(),
     depth_limit,
+    obstacles: Obstacles.new(),
   }
 }
 
@@ -213,6 +216,7 @@ pub fn Parser.open_at(
 
   first_child = @child_at(checkpoint) else panic("the checkpoint isn't in the innermost node")
   @nesting.enter(first_child, resume_at, resume_locally_at, @position())
+  @obstacles.declare(resume_at)
   Marker { depth: @nesting.depth() }
 }
 

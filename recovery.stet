@@ -157,16 +157,15 @@ fn Parser.has_obstacle(edit self, opening: Size, closing: Size) -> Bool {
   proved require closing < @tokens.size
   claim result == any index in opening + 1..=closing { @is_ordinary_at(index) }
 
-  // Each of many nested groups would search as far as the same token, so what's found is kept until
-  // it's passed. That's at most one token of each kind, and no token is searched twice for a kind.
-  @obstacles.retain(index => index > opening)
-  if @obstacles.any(index => index <= closing and @nesting.resumes_at(@tokens[index].kind())) {
-    return true
+  if @obstacles.first_after(opening, @nesting) is some(index) and opening < index <= closing {
+    if @nesting.resumes_at(@tokens[index].kind()) { return true }
   }
 
+  // No token is searched more than twice. If this finds nothing, the group is skipped. Otherwise
+  // it's indexed, and the index finds any obstacle in the groups inside it.
   for index in opening + 1..=closing {
     if @nesting.resumes_at(@tokens[index].kind()) {
-      @obstacles.push(index)
+      @obstacles = obstacles.in_group(@tokens, opening, closing)
       return true
     }
   }
