@@ -14,7 +14,8 @@ None.
 6. Input that matches my grammar, within the depth limit, gets no diagnostic, missing token or error node.
 7. When recovery skips the opening bracket of a group that holds no ordinary resuming point, the whole
    group lands in one error node.
-8. Parsing takes time roughly in proportion to the tokens, however the brackets nest or fail to pair.
+8. Parsing takes time roughly in proportion to the tokens, however the brackets nest or fail to pair,
+   and however many kinds there are.
 9. Reporting an error of my own never changes the tree, or which token comes next.
 10. If I use markers and checkpoints as documented, no input makes the parser panic, and a node that I
     open at a checkpoint holds just what came after it.
@@ -68,6 +69,8 @@ None.
   group that's skipped whole.
 
 ### Recovery, lists and depth
+- Rule 8 takes each list of kinds that's passed to a call to be short, apart from `pairs` and a marker's
+  resuming points. Recovery compares each token that it skips with all of `starts` and `followed_by`.
 - A wrong token in place of the wanted one gives both an error node and a missing token.
 - Where an item may come next, a list takes a token that can begin one, even if an enclosing construct
   resumes at it.

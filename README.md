@@ -90,6 +90,10 @@ diagnostics into lines and columns. Build it with `stet build demo/main.stet -o 
 | `report_from(checkpoint, message)` | Adds one that covers the tokens from the checkpoint up to the next one. |
 | `finish(kind)` | Returns the root and the diagnostics. Leftover tokens go in an error node. |
 
+A token's kind has to be a type that can be a map's key, such as an integer, a character, text, or a
+choice that carries those. A float can't. It can carry a value, such as an end tag's name. Time
+stays in proportion to the tokens however many kinds there are.
+
 A `Node` has a `kind`, a `span` and `children`. Each child is a `:token(index)`, a `:missing(…)`, an
 `:error(span)` of skipped tokens, or another `:node(…)`. Spans and positions are indexes into your
 tokens, so keep white space and comments in those or between their offsets. `node.walk` visits a
@@ -262,6 +266,7 @@ correct. Which calls it refuses, that it ends, and that deep input doesn't overf
 only tested.
 
 test/large.stet parses inputs of a million tokens, which take about 0.1 s each at most, with
-brackets that nest deeply or fail to pair. That the time is in proportion to the input is only
-tested. test/importer.sh runs the example above from a separate project, and sees that a forgotten
-marker doesn't compile. slow/importer_proof.sh, which is run by hand, proves a user's claim there.
+brackets that nest deeply or fail to pair. test/many_kinds.stet parses as many with 250,000 different
+names, in under a second each. That the time is in proportion to the input is only tested.
+test/importer.sh runs the example above from a separate project, and sees that a forgotten marker
+doesn't compile. slow/importer_proof.sh, which is run by hand, proves a user's claim there.

@@ -28,21 +28,16 @@ internal fn Groups.innermost(self, index: Size) -> Int {
   @innermosts.get(index) else -1
 }
 
-internal fn repeats_a_kind<K: Equal>(pairs: [(K, K)]) -> Bool {
-  for index, (opening, closing) in pairs {
-    earlier = pairs[..index]
-    if opening == closing or is_bracket(opening, earlier) or is_bracket(closing, earlier) {
-      return true
-    }
-  }
-
-  false
+internal fn repeats_a_kind<K: Key + Copy + Owned>(pairs: [(K, K)]) -> Bool {
+  brackets_of(pairs).size < 2 * pairs.size
 }
 
 fn find_lasts<T: Token>(tokens: [T], pairs: [(T.Kind, T.Kind)]) -> List<Size> {
   claim result.size == tokens.size and are_nested(result)
   claim every index, last in result { last == group_last(tokens, pairs, index) }
 
+  brackets = brackets_of(pairs)
+  paired = Set.of(pairs)
   var lasts = List<Size>.filled_by(tokens.size, index => index)
 
   // Where the longest run of groups and of tokens that aren't brackets ends, from each position.
@@ -55,9 +50,9 @@ fn find_lasts<T: Token>(tokens: [T], pairs: [(T.Kind, T.Kind)]) -> List<Size> {
 
     kind = tokens[index].kind()
     end = run_ends[index + 1]
-    if not is_bracket(kind, pairs) {
+    if not brackets.has(kind) {
       run_ends[index] = end
-    } else if end < tokens.size and is_pair(kind, tokens[end].kind(), pairs) {
+    } else if end < tokens.size and paired.has((kind, tokens[end].kind())) {
       lasts[index] = end
       run_ends[index] = run_ends[end + 1]
     } else {
@@ -94,12 +89,18 @@ fn find_innermosts(lasts: [Size]) -> List<Int> {
   innermosts
 }
 
-fn is_bracket<K: Equal>(kind: K, pairs: [(K, K)]) -> Bool {
-  pairs.any(pair => pair.0 == kind or pair.1 == kind)
-}
+fn brackets_of<K: Key + Copy + Owned>(pairs: [(K, K)]) -> Set<K> {
+  claim every kind: K {
+    result.has(kind) == pairs.any(pair => pair.0 == kind or pair.1 == kind)
+  }
 
-fn is_pair<K: Equal>(opening: K, closing: K, pairs: [(K, K)]) -> Bool {
-  pairs.any(pair => pair.0 == opening and pair.1 == closing)
+  var brackets = Set<K>()
+  for (opening, closing) in pairs {
+    brackets.add(opening)
+    brackets.add(closing)
+  }
+
+  brackets
 }
 
 internal spec fn Groups.innermost_at(self, index: Int) -> Int { @innermosts.get(index) else -1 }

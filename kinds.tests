@@ -36,6 +36,23 @@ test "a group isn't skipped whole if it holds the end tag of the open element" {
     == ["1..2", "3..4", "5..8", "9..12"]
 }
 
+type Markup = word | element(Text) | entity(Char, u32)
+
+data Marked { kind: Markup }
+
+Marked is Token {
+  fn kind(self) -> Markup { @kind }
+}
+
+test "a kind can carry text, a character or a number" {
+  tokens =
+    [Markup.element("a"), :entity('x', 1), :element("/a"), :word].map(kind => Marked { kind })
+  var parser = Parser<Marked, Int>.new(tokens, pairs: [(:element("a"), :element("/a"))])
+  marker = parser.open(resume_at: [:entity('x', 1)])
+  expect not parser.expect_token(:word) and parser.position() == 1
+  parser.abandon(marker)
+}
+
 test "a million tokens with 250,000 names don't stall the parser" {
   names = List.filled_by(250_000, name => name)
   expect errors_with_end_tags(if each(true, false) { names } else { names.reversed() }).size

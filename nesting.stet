@@ -1,27 +1,18 @@
 // The stack of constructs that are open, and the kinds of token at which they can resume.
 
-// `inherited` is how many ordinary resuming points there were before this construct added its own.
-// `local_points` has the latest local declaration of each kind, by this construct or one around it.
-// That holds wherever an earlier one does, so the others needn't be looked at.
-type Construct<K: Owned> {
-  id: Size,
-  first_child: Size,
-  inherited: Size,
-  local_points: List<LocalPoint<K>>,
-}
+import ./points { Point, Points }
 
-type LocalPoint<K: Owned> { kind: K, position: Size }
+// The last two are how many resuming points there were before this construct added its own.
+type Construct { id: Size, first_child: Size, ordinary_before: Size, local_before: Size }
 
 // A construct's local resuming points, and the position of the token that was next when it began.
 pub spec data LocalDeclaration<K: Owned> { kinds: List<K>, position: Int }
 
-internal type Nesting<K: Equal + Copy + Owned> {
-  constructs: List<Construct<K>> = [],
+internal type Nesting<K: Key + Copy + Owned> {
+  constructs: List<Construct> = [],
   last_id: Size = 0,
-
-  // The ordinary ones. This has each kind once, so recovery takes no longer when the nesting is
-  // deep.
-  resuming_points: List<K> = [],
+  ordinary: Points<K> = Points.new(),
+  local: Points<K> = Points.new(),
 
   // What each construct declared, from the outermost to the innermost.
   pub readonly declarations: ProofOnly<List<List<K>>> = proof_only([]),
@@ -29,17 +20,20 @@ internal type Nesting<K: Equal + Copy + Owned> {
 }
   claim @declarations.size == @constructs.size
   claim @local_declarations.size == @constructs.size
+  claim is_union(@ordinary.stack, @declarations)
+  claim stands_for(@local.stack, @local_declarations)
   claim every i, construct in @constructs {
-    stands_for(construct.local_points, @local_declarations[..i + 1])
+    construct.ordinary_before <= @ordinary.stack.size
+      and is_union(@ordinary.stack[..construct.ordinary_before], @declarations[..i])
   }
-  claim is_union(@resuming_points, @declarations)
   claim every i, construct in @constructs {
-    construct.inherited <= @resuming_points.size
-      and is_union(@resuming_points[..construct.inherited], @declarations[..i])
+    construct.local_before <= @local.stack.size
+      and stands_for(@local.stack[..construct.local_before], @local_declarations[..i])
   }
   claim every later in 0..@constructs.size {
     every earlier in 0..later {
-      @constructs[earlier].inherited <= @constructs[later].inherited
+      @constructs[earlier].ordinary_before <= @constructs[later].ordinary_before
+        and @constructs[earlier].local_before <= @constructs[later].local_before
     }
   }
 
@@ -56,21 +50,16 @@ internal fn Nesting.first_child(self) -> Size { @constructs.last()?.first_child 
 internal fn Nesting.resumes_at(self, kind: K) -> Bool {
   claim result == @declarations.any(declared => declared.has(kind))
 
-  @resuming_points.has(kind)
+  @ordinary.has_after(kind, -1)
 }
 
 // Whether this kind is a local resuming point in the group that opens at `opening`, which is -1 for
 // a token that's in no group.
 internal fn Nesting.resumes_locally_at(self, kind: K, opening: Int) -> Bool {
+  proved require opening >= -1
   claim result == holds_in(@local_declarations, kind, opening)
 
-  @local_points().any(point => point.kind == kind and opening < point.position)
-}
-
-fn Nesting.local_points(self) -> [LocalPoint<K>] {
-  claim stands_for(result, @local_declarations)
-
-  if @constructs.last() is some(innermost) { innermost.local_points[..] } else { [] }
+  @local.has_after(kind, opening)
 }
 
 internal fn Nesting.enter(
@@ -80,44 +69,29 @@ internal fn Nesting.enter(
   resume_locally_at: [K],
   position: Size,
 ) {
-  proved require every declared in @local_declarations { declared.position <= position }
-
-  local_points = redeclared(@local_points(), resume_locally_at, position)
-  spec added = LocalDeclaration { kinds: resume_locally_at, position }
-  prove stands_for(local_points, @local_declarations + [added])
-  @local_declarations = proof_only(@local_declarations + [added])
-
   @last_id += 1
-  inherited = @resuming_points.size
-  @constructs.push(Construct { id: @last_id, first_child, inherited, local_points })
-  for kind in resume_at { @resuming_points.push_unique(kind) }
+  @constructs.push(Construct {
+    id: @last_id,
+    first_child,
+    ordinary_before: @ordinary.stack.size,
+    local_before: @local.stack.size,
+  })
+
+  @ordinary.push(resume_at, position)
+  @local.push(resume_locally_at, position)
   @declarations = proof_only(@declarations + [resume_at])
+  spec added = LocalDeclaration { kinds: resume_locally_at, position }
+  @local_declarations = proof_only(@local_declarations + [added])
 }
 
 // Ends the innermost construct, and returns its `first_child`.
 internal fn Nesting.leave(edit self) -> Size {
   construct = @constructs.pop() else panic("each construct is left once")
-  @resuming_points.truncate(construct.inherited)
+  @ordinary.truncate(construct.ordinary_before)
+  @local.truncate(construct.local_before)
   @declarations = proof_only(@declarations[..@constructs.size])
   @local_declarations = proof_only(@local_declarations[..@constructs.size])
   construct.first_child
-}
-
-fn redeclared<K: Equal + Copy + Owned>(
-  points: [LocalPoint<K>],
-  kinds: [K],
-  position: Size,
-) -> List<LocalPoint<K>> {
-  claim every point in result {
-    points.has(point) or (kinds.has(point.kind) and point.position == position)
-  }
-
-  claim every point in points { kinds.has(point.kind) or result.has(point) }
-  claim every kind in kinds { result.has(LocalPoint { kind, position }) }
-
-  var latest = points.filter(point => not kinds.has(point.kind))
-  for kind in kinds { latest.push(LocalPoint { kind, position }) }
-  latest
 }
 
 // Whether one of these declarations has this kind, and was made after `opening` had been passed.
@@ -129,20 +103,20 @@ pub spec fn holds_in<K: Equal + Owned>(
   declarations.any(declared => declared.kinds.has(kind) and opening < declared.position)
 }
 
-// Each point was declared, and each declaration of a kind has a point that's at least as late.
+// Each point was declared, and each declaration of a kind has its point.
 spec fn stands_for<K: Equal + Owned>(
-  points: [LocalPoint<K>],
+  points: [Point<K>],
   declarations: [LocalDeclaration<K>],
 ) -> Bool {
   are_declared(points, declarations) and every declared in declarations {
     every kind in declared.kinds {
-      any point in points { point.kind == kind and point.position >= declared.position }
+      any point in points { point.kind == kind and point.position == declared.position }
     }
   }
 }
 
 spec fn are_declared<K: Equal + Owned>(
-  points: [LocalPoint<K>],
+  points: [Point<K>],
   declarations: [LocalDeclaration<K>],
 ) -> Bool {
   every point in points {
@@ -152,6 +126,8 @@ spec fn are_declared<K: Equal + Owned>(
   }
 }
 
-spec fn is_union<K: Equal + Owned>(points: [K], sets: [List<K>]) -> Bool {
-  every kind: K { points.has(kind) == sets.any(set => set.has(kind)) }
+spec fn is_union<K: Equal + Owned>(points: [Point<K>], sets: [List<K>]) -> Bool {
+  every kind: K {
+    points.any(point => point.kind == kind) == sets.any(set => set.has(kind))
+  }
 }
