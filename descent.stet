@@ -191,7 +191,7 @@ pub fn Parser.open(
   claim @has_entered(resume_at, resume_locally_at, old self)
   claim @position() == (old self).position() and @has_same_errors(old self)
 
-  @open_at(@checkpoint(), resume_at, resume_locally_at)
+  @begin_construct(@builder.pending.size, resume_at, resume_locally_at)
 }
 
 // Remembers the place before the next token, for `open_at` or `report_from`. You needn't use it.
@@ -215,6 +215,15 @@ pub fn Parser.open_at(
   claim @position() == (old self).position() and @has_same_errors(old self)
 
   first_child = @child_at(checkpoint) else panic("the checkpoint isn't in the innermost node")
+  @begin_construct(first_child, resume_at, resume_locally_at)
+}
+
+fn Parser.begin_construct(
+  edit self,
+  first_child: Size,
+  resume_at: [T.Kind],
+  resume_locally_at: [T.Kind],
+) -> Marker {
   @nesting.enter(first_child, resume_at, resume_locally_at, @position())
   @obstacles.declare(resume_at)
   Marker { depth: @nesting.depth() }
