@@ -380,3 +380,20 @@ test "calls of numbers, however broken, have the tree of calls of names" (
   tokens = lexer.tokenize(source)
   expect_sound(tokens, parse(tokens))
 }
+
+test "an if or an else with no block costs one statement" {
+  expect errors_by_column("if a g(b); g(b); h(c d);") == [`1:6: expected '{'`, "1:22: expected ','"]
+  expect errors_by_column(`if a { b; } else g(b); h(c d);`)
+    == [`1:18: expected '{'`, "1:28: expected ','"]
+
+  parsed = parse(lexer.tokenize("if a\n" + "g(b);\n".repeat(1000) + "h(c d);"))
+  expect parsed.root.children.size == 1001 and parsed.diagnostics.size == 2
+}
+
+test "a block is still found after junk that has no semicolon, or has one in a group" {
+  expect errors_by_column(`if a = b { c; }`) == [`1:6: expected '{'`]
+  expect outline(`if a = b { c; }`)
+    == `(file (if_statement if a (block <error = b> { (expression_statement c ;) })))`
+  expect outline(`if a [;] { c; }`)
+    == `(file (if_statement if a (block <error [ ; ]> { (expression_statement c ;) })))`
+}
