@@ -397,3 +397,31 @@ test "a block is still found after junk that has no semicolon, or has one in a g
   expect outline(`if a [;] { c; }`)
     == `(file (if_statement if a (block <error [ ; ]> { (expression_statement c ;) })))`
 }
+
+fn errors_from(tokens: [Token], from: Size) -> List<Text> {
+  parse(tokens).diagnostics
+    .filter(each => from <= each.span.start < tokens.size)
+    .map(each => "{each.span.start - from}..{each.span.end - from}: {each.problem}")
+}
+
+// The statement after the broken source may be lost. The rest is parsed as it would be on its own.
+fn expect_one_statement_lost(broken: [Token], rest_source: Str) {
+  rest = lexer.tokenize(rest_source)
+  tokens = broken + lexer.tokenize("g(b);") + rest
+  statements = outline(rest_source).trim_prefix("(file").trim_suffix(")")
+  expect parse(tokens).root.outline(index => tokens[index].text).contains(statements)
+  expect errors_from(tokens, tokens.size - rest.size) == errors_from(rest, 0)
+}
+
+test "whatever is typed above correct statements costs one of them at most" (
+  broken: List<Kind>,
+  rest: List<Statement>,
+) {
+  expect_one_statement_lost(tokens_of(broken), "{program_source(rest)} h(c d);")
+}
+
+test "a statement that's half typed costs one statement below it at most" {
+  whole = lexer.tokenize(`if (x + f(1, -y)) { let z = (2); } else if g() { h(); } else { }`)
+  typed = whole[..each(0..whole.size + 1)]
+  expect_one_statement_lost(typed, each("k(e); h(c d);", "$ k(e);", "; k(e);"))
+}
