@@ -89,3 +89,8 @@ None.
   hides the input as accepting does, but its diagnostic says what was expected.
 - The too-deep diagnostic starts at the token that was accepted. If an error that suppresses the
   kit's ends just before that token, it counts as a follow-on error and only lengthens that one.
+
+### The demo
+- The search for a missing `{` stops at the next `;` that isn't in a skipped group. The block then
+  accepts that `;`, so what follows gets its own errors, and an `else` there belongs to the `if`.
+- A `(` that's never closed ends at a `;` in the condition of an `if`, as it does in any other statement.

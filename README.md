@@ -110,7 +110,8 @@ recurse, and overflows a native stack at some 600,000 levels, so compare such tr
 
 So declare closing brackets, terminators and statement keywords as resuming points. Give
 `followed_by` what comes just after a token, so that leaving the token out doesn't cost its
-neighbors.
+neighbors. Give every search somewhere near to stop. The demo's search for a missing `{` has
+`followed_by: [:semicolon]`, so an `if` with no block yet costs one statement, and not all below it.
 
 ### Brackets
 
@@ -262,8 +263,8 @@ checkpoint.
 
 `walk`, `outline`, empty items and the panics above, such as for a kind that's used twice, have
 example tests. The demo's grammar is tried on generated programs, which get no errors when they're
-correct. Which calls it refuses, that it ends, and that deep input doesn't overflow the stack, are
-only tested.
+correct. Which calls it refuses, that a half-typed statement costs at most one below it, that it
+ends, and that deep input doesn't overflow the stack, are only tested.
 
 test/large.stet parses inputs of a million tokens, which take about 0.1 s each at most, with
 brackets that nest deeply or fail to pair. test/many_kinds.stet parses as many with 250,000 different

@@ -33,6 +33,9 @@ const expression_starts: List<Kind> = [:identifier, :number, :open_paren, :minus
 const keywords: List<Kind> = [:let_keyword, :if_keyword]
 const statement_starts: List<Kind> = expression_starts + keywords + [:open_brace]
 
+// A parenthesis that's never closed ends at a semicolon, even in the condition of an `if`.
+const paren_endings: List<Kind> = [:close_paren, :semicolon]
+
 // The grammar never accepts a square bracket, but recovery can still skip what two of them enclose.
 const pairs: List<(Kind, Kind)> = [
   (:open_paren, :close_paren),
@@ -124,9 +127,13 @@ fn block(edit parser: Parser) {
   claim parser.continues(old parser)
 
   marker = parser.open(resume_locally_at: [:close_brace])
-  if parser.expect_token(:open_brace) {
+  if parser.expect_token(:open_brace, followed_by: [:semicolon]) {
     parser.list(block_statements, statement)
     parser.expect_token(:close_brace)
+  } else {
+    // One statement stands in for the missing block. Accepting its end lets the next one start
+    // afresh, with errors of its own.
+    _ = parser.eat(:semicolon)
   }
 
   parser.close(marker, :block)
@@ -187,7 +194,7 @@ fn negation(edit parser: Parser) {
 fn group(edit parser: Parser) {
   claim parser.continues(old parser)
 
-  marker = parser.open(resume_locally_at: [:close_paren])
+  marker = parser.open(resume_locally_at: paren_endings)
   parser.advance()
   expression(edit parser)
   parser.expect_token(:close_paren)
@@ -198,7 +205,7 @@ fn group(edit parser: Parser) {
 fn arguments(edit parser: Parser) {
   claim parser.continues(old parser)
 
-  marker = parser.open(resume_locally_at: [:close_paren])
+  marker = parser.open(resume_locally_at: paren_endings)
   parser.advance()
   parser.list(argument_list, expression)
   parser.expect_token(:close_paren)

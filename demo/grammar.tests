@@ -390,6 +390,17 @@ test "an if or an else with no block costs one statement" {
   expect parsed.root.children.size == 1001 and parsed.diagnostics.size == 2
 }
 
+test "the statement in place of a block ends at its semicolon, and an else can follow it" {
+  expect outline(`if a g(b); else { }`)
+    == `(file (if_statement if a (block <error g ( b )> <missing '{'> ;) else (block { })))`
+}
+
+test "a parenthesis that's never closed in a condition ends at a semicolon" {
+  expect errors_by_column("if (a g(b); h(c d);") == ["1:7: expected ')'", "1:17: expected ','"]
+  expect errors_by_column("if f(a; h(c d);") == ["1:7: expected ')'", "1:13: expected ','"]
+  expect errors_by_column(`if f(a; b) { c; }`) == ["1:7: expected ','"]
+}
+
 test "a block is still found after junk that has no semicolon, or has one in a group" {
   expect errors_by_column(`if a = b { c; }`) == [`1:6: expected '{'`]
   expect outline(`if a = b { c; }`)
