@@ -1,7 +1,9 @@
 # Notes
 
 ## Open questions about the spec
-None.
+- **Do floats count among the kinds that are numbers, and need no edit?** The ticket lets the kit use
+  kinds as the keys of a map, and a float can't be one. So "numbers" is taken to mean integers. A kind
+  that carries a float doesn't compile, and has to carry its `bits()` or leave the value in the token.
 
 ## Rules that must always hold
 1. Every token I pass in appears in the tree exactly once, in order, however broken the input is.

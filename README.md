@@ -263,8 +263,8 @@ checkpoint.
 
 `walk`, `outline`, empty items and the panics above, such as for a kind that's used twice, have
 example tests. The demo's grammar is tried on generated programs, which get no errors when they're
-correct. Which calls it refuses, that a half-typed statement costs at most one below it, that it
-ends, and that deep input doesn't overflow the stack, are only tested.
+correct. Which calls it refuses, that a half-typed statement costs at most one of the correct ones
+below it, that it ends, and that deep input doesn't overflow the stack, are only tested.
 
 test/large.stet parses inputs of a million tokens, which take about 0.1 s each at most, with
 brackets that nest deeply or fail to pair. test/many_kinds.stet parses as many with 250,000 different
