@@ -409,8 +409,20 @@ test "a block is still found after junk that has no semicolon, or has one in a g
     == `(file (if_statement if a (block <error [ ; ]> { (expression_statement c ;) })))`
 }
 
+// Enough unclosed blocks put correct statements past the depth limit, which has rules of its own.
+fn parse_at_any_depth(tokens: [Token]) -> Parsed<Kind, Syntax> {
+  var parser = Parser.new(tokens, depth_limit: Size.max_items(), pairs)
+  parser.list(file_statements, statement)
+  parser.finish(:file)
+}
+
+test "correct statements below hundreds of unclosed blocks can be too deep" {
+  source = `{`.repeat(496) + `g(b); if 1 { } else { if 1 { let x = 1; } else { } } h(c d);`
+  expect errors(source).first() == "510: nested more than 1000 levels deep"
+}
+
 fn errors_from(tokens: [Token], from: Size) -> List<Text> {
-  parse(tokens).diagnostics
+  parse_at_any_depth(tokens).diagnostics
     .filter(each => from <= each.span.start < tokens.size)
     .map(each => "{each.span.start - from}..{each.span.end - from}: {each.problem}")
 }
@@ -420,7 +432,7 @@ fn expect_one_statement_lost(broken: [Token], rest_source: Str) {
   rest = lexer.tokenize(rest_source)
   tokens = broken + lexer.tokenize("g(b);") + rest
   statements = outline(rest_source).trim_prefix("(file").trim_suffix(")")
-  expect parse(tokens).root.outline(index => tokens[index].text).contains(statements)
+  expect parse_at_any_depth(tokens).root.outline(index => tokens[index].text).contains(statements)
   expect errors_from(tokens, tokens.size - rest.size) == errors_from(rest, 0)
 }
 
