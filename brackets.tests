@@ -54,6 +54,22 @@ test "a token stops keeping groups from being skipped when its construct ends" {
   expect outline == "(root <error (> x <error ( x ; )> x )) | 0..1 expected x | 2..6 expected x"
 }
 
+test "a token keeps groups from being skipped again when it's declared again" {
+  outline = parsed("(x(x;)x(x;))", (edit parser) => {
+    for point in [';', '!', ';'] {
+      marker = parser.open(resume_at: [point])
+      parser.expect_token('x')
+      parser.abandon(marker)
+    }
+
+    while not parser.is_at_end() { parser.advance() }
+  }, pairs: pairs)
+
+  expect outline
+    == "(root <error (> x <error ( x ; )> x <error (> x ; ) ))"
+      + " | 0..1 expected x | 2..6 expected x | 7..8 expected x"
+}
+
 // Accepts some tokens, declares ; and ) as local, accepts some more, and then wants an x.
 fn want_x_locally(source: Str, before: Size, after: Size) -> Text {
   parsed(source, (edit parser) => {

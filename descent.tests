@@ -99,6 +99,26 @@ test "two checkpoints with nothing between them are one place" {
     == "(root (right (left) b))"
 }
 
+// Takes a checkpoint before each of a, b and c, and then makes a node from each, the last first.
+fn nodes_from_the_right(edit parser: LetterParser) {
+  first = parser.checkpoint()
+  parser.expect_token('a', followed_by: ['b'])
+  second = parser.checkpoint()
+  parser.expect_token('b', followed_by: ['c'])
+  third = parser.checkpoint()
+  parser.expect_token('c')
+  parser.close(parser.open_at(third), "z")
+  parser.close(parser.open_at(second), "y")
+  parser.close(parser.open_at(first), "x")
+}
+
+test "checkpoints at one position keep the missing tokens between them apart" {
+  expect parsed("a?c", nodes_from_the_right)
+    == "(root (x a (y <error ?> <missing b> (z c)))) | 1..2 expected b"
+  expect parsed("", nodes_from_the_right)
+    == "(root (x <missing a> (y <missing b> (z <missing c>)))) | 0..0 expected a"
+}
+
 // Wraps an optional m, and then that with the a before it, and then opens a node where both end.
 fn nodes_that_end_together(edit parser: LetterParser) {
   first = parser.checkpoint()

@@ -89,6 +89,20 @@ test "reporting doesn't use the checkpoint up" {
   expect outline == "(root a (node b c)) | 1..2 wrong"
 }
 
+fn two_reports(edit parser: LetterParser) {
+  start = parser.checkpoint()
+  parser.expect_token('a')
+  parser.report_from(start, "first")
+  parser.expect_token('b')
+  parser.report_from(start, "second")
+}
+
+test "a second error from one checkpoint covers only what's past the errors before it" {
+  expect parsed("ab", two_reports) == "(root a b) | 0..1 first | 1..2 second"
+  expect parsed("a?b", two_reports)
+    == "(root a <error ?> b) | 0..1 first | 1..2 expected b | 2..3 second"
+}
+
 test "with no token since the checkpoint, the error is in the gap before the next one" {
   outline = parsed("ab", (edit parser) => {
     parser.advance()

@@ -409,6 +409,26 @@ test "a block is still found after junk that has no semicolon, or has one in a g
     == `(file (if_statement if a (block <error [ ; ]> { (expression_statement c ;) })))`
 }
 
+test "the search for a block stops at the brace that closes an enclosing one" {
+  source = `{ if a } b;`
+  expect errors_with_spans(source) == [`1:8: expected '{' 3..3`]
+  expect outline(source)
+    == `(file (block { (if_statement if a (block <missing '{'>)) }) (expression_statement b ;))`
+}
+
+test "a call of a number, a missing block and a mistake below them each get an error" {
+  expect errors_with_spans("if 1(2) b; c d;")
+    == ["1:4: {number_called} 1..5", `1:9: expected '{' 5..6`, "1:14: expected ';' 8..8"]
+}
+
+test "an unclosed bracket and a stray one below it make a group" {
+  (paired, unclosed) = ("f(a; g(b); h(c));", "f(a; g(b); h(c);")
+  expect errors_with_spans(paired) == ["1:4: expected ',' 3..4", "1:10: expected ',' 8..9"]
+  expect parse(lexer.tokenize(paired)).root.children.size == 1
+  expect errors_with_spans(unclosed) == ["1:4: expected ')' 3..3"]
+  expect parse(lexer.tokenize(unclosed)).root.children.size == 3
+}
+
 // Enough unclosed blocks put correct statements past the depth limit, which has rules of its own.
 fn parse_at_any_depth(tokens: [Token]) -> Parsed<Kind, Syntax> {
   var parser = Parser.new(tokens, depth_limit: Size.max_items(), pairs)
