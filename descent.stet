@@ -2,10 +2,13 @@
 //
 // A grammar is a set of ordinary functions that take `edit parser`. They look at the next token,
 // accept it, and mark where nodes begin and end. A position is an index into the tokens.
+//
+// The spec functions that claims use are in terms/, by subject, apart from `continues` below.
 
 pub module
 
 part recovery, lists
+part terms/resuming, terms/skipping, terms/errors, terms/depth, terms/list_steps
 
 import ./diagnostics { Reporter }
 import ./groups { group_last }
@@ -290,72 +293,6 @@ pub fn Parser.finish(take self, take kind: N) -> Parsed<T.Kind, N> {
   Parsed { root: builder.finish(kind), diagnostics: reporter.finish() }
 }
 
-// The ordinary resuming points of each open construct, from the outermost to the innermost.
-pub spec fn Parser.declarations(self) -> [[T.Kind]] { @nesting.declarations }
-
-// The local ones, in the same order.
-pub spec fn Parser.local_declarations(self) -> [LocalDeclaration<T.Kind>] {
-  @nesting.local_declarations
-}
-
-// One more construct is open than `before`, and it has declared these.
-pub spec fn Parser.has_entered(
-  self,
-  ordinary: [T.Kind],
-  local: [T.Kind],
-  before: Parser<T, N>,
-) -> Bool {
-  @declarations() == before.declarations() + [ordinary]
-    and @local_declarations()
-      == before.local_declarations() + [LocalDeclaration { kinds: local, position: @position() }]
-}
-
-// Whether the token at this index is an ordinary resuming point of an open construct.
-pub spec fn Parser.is_ordinary_at(self, index: Int) -> Bool {
-  0 <= index < @tokens.size and @declarations().any(kinds => kinds.has(@tokens[index].kind()))
-}
-
-// Whether it's an ordinary resuming point, or a local one that holds there.
-pub spec fn Parser.is_declared_at(self, index: Int) -> Bool {
-  0 <= index < @tokens.size and @resuming_points().has(@tokens[index].kind(), index)
-}
-
-pub spec fn Parser.resuming_points(self) -> ResumingPoints<T.Kind> {
-  ResumingPoints { ordinary: @declarations(), local: @local_declarations(), groups: @groups }
-}
-
-// All that decides whether a token is a resuming point.
-pub spec data ResumingPoints<K: Owned> {
-  ordinary: List<List<K>>,
-  local: List<LocalDeclaration<K>>,
-  groups: Groups,
-}
-
-pub spec fn ResumingPoints.has<K: Equal + Owned>(self, kind: K, index: Int) -> Bool {
-  @ordinary.any(kinds => kinds.has(kind))
-    or nesting.holds_in(@local, kind, @groups.innermost_at(index))
-}
-
-// An ordinary resuming point is never skipped, and a local one only with a group that's still
-// ahead.
-pub spec fn Parser.may_skip(self, index: Int) -> Bool {
-  not @is_ordinary_at(index)
-    and (not @is_declared_at(index) or @is_in_group_from(@position(), index))
-}
-
-// The closing bracket of the group that opens at `index`, or `index` if none opens there.
-pub spec fn Parser.group_last(self, index: Int) -> Int {
-  if 0 <= index < @tokens.size { @groups.last(index) } else { index }
-}
-
-// Whether this token is inside, or closes, a group that opens at or after `from`.
-pub spec fn Parser.is_in_group_from(self, from: Int, index: Int) -> Bool {
-  from <= @groups.holder(index)
-}
-
-// The indexes of the tokens that recovery has put in error nodes so far.
-pub spec fn Parser.skipped(self) -> [Int] { tree.skipped(@builder.pending) }
-
 // What a parsing function has to keep to, compared with the parser that it was given: it ends the
 // markers that it opens, doesn't go back, and skips nothing that was declared outside it. Any
 // function that does so by the parser's own calls also heeds the depth limit and keeps diagnostics.
@@ -370,57 +307,3 @@ pub spec fn Parser.continues(self, before: Parser<T, N>) -> Bool {
     and diagnostics.covers_all(@reporter.diagnostics, before.reporter.diagnostics)
     and every index in @skipped() { before.skipped().has(index) or before.may_skip(index) }
 }
-
-// No token of these kinds has been put in an error node since `before`, except as part of a group
-// that has opened since then.
-pub spec fn Parser.has_not_skipped(self, kinds: [T.Kind], before: Parser<T, N>) -> Bool {
-  every index, token in @tokens {
-    if kinds.has(token.kind()) and @skipped().has(index) {
-      before.skipped().has(index) or before.is_in_group_from(before.position(), index)
-    }
-  }
-}
-
-// No token of these kinds has been put in an error node since `before`, even in a group.
-pub spec fn Parser.has_skipped_none(self, kinds: [T.Kind], before: Parser<T, N>) -> Bool {
-  every index, token in @tokens {
-    if kinds.has(token.kind()) and @skipped().has(index) { before.skipped().has(index) }
-  }
-}
-
-pub spec fn Parser.has_diagnostic_at(self, position: Int) -> Bool {
-  any diagnostic in @reporter.diagnostics {
-    diagnostic.span.start <= position <= diagnostic.span.end
-  }
-}
-
-// How many more markers and lists can be opened within the depth limit.
-pub spec fn Parser.levels_left(self) -> Int { @depth_limit - @declarations().size }
-
-pub spec fn Parser.is_within_depth_limit(self) -> Bool { @levels_left() >= 0 }
-
-// Beyond the depth limit, moving forward in any way hides the input, and it stays hidden there.
-pub spec fn Parser.heeds_depth_limit(self, before: Parser<T, N>) -> Bool {
-  is_still_beyond = not before.is_within_depth_limit() and not @is_within_depth_limit()
-  if is_still_beyond and (@position() > before.position() or before.visible().size == 0) {
-    @visible().size == 0
-  } else {
-    true
-  }
-}
-
-// The tokens that the grammar can see: all that are left, unless it has gone past the depth limit.
-pub spec fn Parser.visible(self) -> [T] {
-  if @is_too_deep { [] } else { @tokens[@position()..] }
-}
-
-pub spec fn Parser.has_no_errors(self) -> Bool {
-  @reporter.diagnostics.size == 0 and tree.faults(@builder.pending).size == 0
-}
-
-pub spec fn Parser.has_same_errors(self, other: Parser<T, N>) -> Bool {
-  identical(@reporter, other.reporter)
-    and tree.faults(@builder.pending) == tree.faults(other.builder.pending)
-}
-
-spec fn all_but_last<Item: Exact>(items: [Item]) -> [Item] { items[..max(items.size - 1, 0)] }

@@ -202,79 +202,3 @@ fn Parser.record_missing(edit self, take expected: Expected<T.Kind>) {
   @reporter.report(Span { start: @position(), end: @position() }, :expected(expected))
   @builder.add_missing(expected)
 }
-
-// Each group that opens among these tokens closes among them, unless it holds an ordinary resuming
-// point.
-spec fn Parser.splits_no_group(self, from: Int, end: Int) -> Bool {
-  every opening in from..end { @group_last(opening) < end or @holds_ordinary(opening) }
-}
-
-spec fn Parser.holds_ordinary(self, opening: Int) -> Bool {
-  any index in opening + 1..=@group_last(opening) { @is_ordinary_at(index) }
-}
-
-// Among these tokens, each that has one of these kinds is in a group that lies wholly among them.
-pub spec fn Parser.passes_only_in_groups(self, kinds: [T.Kind], from: Int, end: Int) -> Bool {
-  every index, token in @tokens {
-    if from <= index < end and kinds.has(token.kind()) { @is_in_group_within(from, end, index) }
-  }
-}
-
-spec fn Parser.is_in_group_within(self, from: Int, end: Int, index: Int) -> Bool {
-  any opening in from..index { index <= @group_last(opening) < end }
-}
-
-// Something has just been recorded as missing, at a token that recovery mustn't skip or at the end.
-pub spec fn Parser.has_given_up(self, followed_by: [T.Kind]) -> Bool {
-  @builder.pending.last() is some(:missing(_))
-    and (@is_at_end() or @is_declared_at(@position()) or @is_at_any(followed_by))
-}
-
-// The tree so far, the next token and all that decides how parsing goes on are as they were.
-pub spec fn Parser.differs_only_in_diagnostics(self, before: Parser<T, N>) -> Bool {
-  identical(self, Parser { ..before, reporter: @reporter })
-}
-
-// No diagnostic covers a token from this position on, or lies in the gap before one.
-pub spec fn Parser.has_no_error_from(self, position: Int) -> Bool {
-  every diagnostic in @reporter.diagnostics {
-    diagnostic.span.start < position and diagnostic.span.end <= position
-  }
-}
-
-// Whether an error of the kit's would now be a follow-on error.
-pub spec fn Parser.is_suppressing(self) -> Bool {
-  @reporter.reach() == @position() and not @reporter.has_kept_place
-}
-
-// The earlier diagnostics are untouched, and one more starts at the token that was next.
-pub spec fn Parser.has_new_diagnostic(self, before: Parser<T, N>) -> Bool {
-  earlier = before.reporter.diagnostics
-  @reporter.diagnostics.size == earlier.size + 1
-    and identical(@reporter.diagnostics[..earlier.size], earlier)
-    and @reporter.diagnostics[earlier.size].span.start == before.position()
-}
-
-// The earlier diagnostics are untouched. Unless the last of them ends at the next token, one has
-// been added with this message. It runs up to the next token, from `from` or from just past the
-// last one, and suppresses the kit's next error only if it's empty.
-pub spec fn Parser.has_reported(self, message: Str, from: Size, before: Parser<T, N>) -> Bool {
-  earlier = before.reporter.diagnostics
-  start = match earlier.last() {
-    some(last) if last.span.start == last.span.end => max(from, last.span.end + 1)
-    some(last) => max(from, last.span.end)
-    none => from
-  }
-
-  if before.reporter.reach() == @position() {
-    identical(@reporter, before.reporter)
-  } else {
-    start <= @position()
-      and @is_suppressing() == (start == @position())
-      and identical(
-        @reporter.diagnostics,
-        earlier
-          + [Diagnostic { span: Span { start, end: @position() }, problem: :custom(message) }],
-      )
-  }
-}

@@ -1,0 +1,67 @@
+// The terms in which claims say what recovery skips, and how groups of brackets bear on that.
+
+part of descent
+
+// The closing bracket of the group that opens at `index`, or `index` if none opens there.
+pub spec fn Parser.group_last(self, index: Int) -> Int {
+  if 0 <= index < @tokens.size { @groups.last(index) } else { index }
+}
+
+// Whether this token is inside, or closes, a group that opens at or after `from`.
+pub spec fn Parser.is_in_group_from(self, from: Int, index: Int) -> Bool {
+  from <= @groups.holder(index)
+}
+
+spec fn Parser.is_in_group_within(self, from: Int, end: Int, index: Int) -> Bool {
+  any opening in from..index { index <= @group_last(opening) < end }
+}
+
+spec fn Parser.holds_ordinary(self, opening: Int) -> Bool {
+  any index in opening + 1..=@group_last(opening) { @is_ordinary_at(index) }
+}
+
+// Each group that opens among these tokens closes among them, unless it holds an ordinary resuming
+// point.
+spec fn Parser.splits_no_group(self, from: Int, end: Int) -> Bool {
+  every opening in from..end { @group_last(opening) < end or @holds_ordinary(opening) }
+}
+
+// The indexes of the tokens that recovery has put in error nodes so far.
+pub spec fn Parser.skipped(self) -> [Int] { tree.skipped(@builder.pending) }
+
+// An ordinary resuming point is never skipped, and a local one only with a group that's still
+// ahead.
+pub spec fn Parser.may_skip(self, index: Int) -> Bool {
+  not @is_ordinary_at(index)
+    and (not @is_declared_at(index) or @is_in_group_from(@position(), index))
+}
+
+// No token of these kinds has been put in an error node since `before`, even in a group.
+pub spec fn Parser.has_skipped_none(self, kinds: [T.Kind], before: Parser<T, N>) -> Bool {
+  every index, token in @tokens {
+    if kinds.has(token.kind()) and @skipped().has(index) { before.skipped().has(index) }
+  }
+}
+
+// No token of these kinds has been put in an error node since `before`, except as part of a group
+// that has opened since then.
+pub spec fn Parser.has_not_skipped(self, kinds: [T.Kind], before: Parser<T, N>) -> Bool {
+  every index, token in @tokens {
+    if kinds.has(token.kind()) and @skipped().has(index) {
+      before.skipped().has(index) or before.is_in_group_from(before.position(), index)
+    }
+  }
+}
+
+// Among these tokens, each that has one of these kinds is in a group that lies wholly among them.
+pub spec fn Parser.passes_only_in_groups(self, kinds: [T.Kind], from: Int, end: Int) -> Bool {
+  every index, token in @tokens {
+    if from <= index < end and kinds.has(token.kind()) { @is_in_group_within(from, end, index) }
+  }
+}
+
+// Something has just been recorded as missing, at a token that recovery mustn't skip or at the end.
+pub spec fn Parser.has_given_up(self, followed_by: [T.Kind]) -> Bool {
+  @builder.pending.last() is some(:missing(_))
+    and (@is_at_end() or @is_declared_at(@position()) or @is_at_any(followed_by))
+}
