@@ -241,8 +241,7 @@ fn Parser.child_at(self, checkpoint: Checkpoint) -> Size? {
 
 // Ends the innermost node, which holds all that was parsed since it was opened.
 pub fn Parser.close(edit self, take marker: Marker, take kind: N) {
-  claim @declarations() == all_but_last((old self).declarations())
-  claim @local_declarations() == all_but_last((old self).local_declarations())
+  claim @has_left(old self)
   claim @position() == (old self).position() and @has_same_errors(old self)
 
   first_child = @end_construct(marker)
@@ -251,8 +250,7 @@ pub fn Parser.close(edit self, take marker: Marker, take kind: N) {
 
 // Drops the innermost marker without making a node. What was parsed goes to the enclosing node.
 pub fn Parser.abandon(edit self, take marker: Marker) {
-  claim @declarations() == all_but_last((old self).declarations())
-  claim @local_declarations() == all_but_last((old self).local_declarations())
+  claim @has_left(old self)
   claim @position() == (old self).position() and @has_same_errors(old self)
 
   _ = @end_construct(marker)

@@ -103,10 +103,24 @@ fn brackets_of<K: Key + Copy + Owned>(pairs: [(K, K)]) -> Set<K> {
   brackets
 }
 
+// Claims ask two things about a token's groups, which differ at a closing bracket.
+//
+// This one decides whether a local resuming point holds at the token. A closing bracket isn't
+// between its own group's brackets, so that a construct can resume at it.
 internal spec fn Groups.innermost_at(self, index: Int) -> Int { @innermosts.get(index) else -1 }
 
-// The opening bracket of the innermost group that `index` is inside or closes, or -1.
-internal spec fn Groups.holder(self, index: Int) -> Int {
+// This one decides whether the token can be skipped with a group, as its closing bracket is. It's
+// true if the token is inside, or closes, a group that opens at or after `from` and closes before
+// `end`. Groups nest, so if any of them does, the innermost does.
+internal spec fn Groups.is_in_group_within(self, from: Int, end: Int, index: Int) -> Bool {
+  opening = @holder(index)
+  0 <= opening and from <= opening and @lasts[opening] < end
+}
+
+// The opening bracket of the innermost group that `index` is inside or closes, or -1. Without a
+// name for that one group, a grammar's proof that it `continues` has to search among them, and can
+// fail.
+spec fn Groups.holder(self, index: Int) -> Int {
   opaque
 
   claim result == -1 or (0 <= result < min(index, @lasts.size) and index <= @lasts[result])

@@ -44,8 +44,7 @@ pub fn Parser.list(edit self, shape: ListShape<T.Kind>, parse_item: fn(edit Pars
   // Neither the list nor its items skip the list's own resuming points, except local ones in
   // groups.
   claim @has_skipped_none(shape.ordinary_points(), old self)
-  claim @has_not_skipped(shape.until, old self) and @has_not_skipped(shape.resume_at, old self)
-  claim if shape.separator is some(separator) { @has_not_skipped([separator], old self) }
+  claim @has_skipped_only_in_later_groups(shape.delimiting(), old self)
 
   // It stops only at the end or at a resuming point, unless it has reported going too deep.
   claim @position() == @tokens.size
@@ -65,7 +64,8 @@ pub fn Parser.list(edit self, shape: ListShape<T.Kind>, parse_item: fn(edit Pars
     if @may_skip(index) {
       (old self).may_skip(index)
         and not shape.ordinary_points().has(@tokens[index].kind())
-        and (not shape.declares(@tokens[index].kind()) or @is_in_group_from(@position(), index))
+        and (not shape.declares(@tokens[index].kind())
+          or @groups.is_in_group_within(@position(), @tokens.size, index))
     }
   }
 
@@ -133,7 +133,7 @@ fn Parser.seek_item(edit self, shape: ListShape<T.Kind>, edit progress: ListProg
 
   // A token that ends the list never begins an item. It's only passed if it's local, and inside a
   // group that's skipped whole.
-  claim @passes_only_in_groups(shape.until, (old self).position(), @position())
+  claim @passes_only_in_whole_groups(shape.until, (old self).position(), @position())
   claim if is_ordinary {
     every index in (old self).position()..@position() { not shape.until.has(@tokens[index].kind()) }
   }
@@ -170,7 +170,7 @@ fn Parser.seek_item(edit self, shape: ListShape<T.Kind>, edit progress: ListProg
 
   loop {
     invariant @continues(old self)
-    invariant @passes_only_in_groups(shape.until, (old self).position(), @position())
+    invariant @passes_only_in_whole_groups(shape.until, (old self).position(), @position())
     invariant if is_ordinary {
       every index in (old self).position()..@position() {
         not shape.until.has(@tokens[index].kind())
@@ -223,7 +223,7 @@ fn Parser.skip_to_list_part(edit self, shape: ListShape<T.Kind>, progress: ListP
   claim identical(@tokens, old @tokens) and identical(@nesting, old @nesting)
   claim @position() >= (old self).position()
   claim every index in (old self).position()..@position() { not @is_ordinary_at(index) }
-  claim @passes_only_in_groups(shape.until, (old self).position(), @position())
+  claim @passes_only_in_whole_groups(shape.until, (old self).position(), @position())
   claim if @tokens.get((old self).position()) is some(token) {
     if shape.is_delimiter(token.kind()) or (old self).is_declared_at((old self).position()) {
       @position() == (old self).position()

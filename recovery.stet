@@ -26,10 +26,10 @@ pub fn Parser.expect_token(edit self, kind: T.Kind, followed_by: [T.Kind] = []) 
     @has_new_diagnostic(old self)
   }
 
-  // It skips only as far as it has to.
-  claim @has_not_skipped([kind], old self) and @has_not_skipped(followed_by, old self)
-  claim @passes_only_in_groups([kind], (old self).position(), @position() - Int(result))
-  claim @passes_only_in_groups(followed_by, (old self).position(), @position() - Int(result))
+  // It skips the tokens that it passes and no others, and only as far as it has to.
+  claim @has_skipped_up_to(@position() - Int(result), old self)
+  claim @passes_only_in_whole_groups([kind], (old self).position(), @position() - Int(result))
+  claim @passes_only_in_whole_groups(followed_by, (old self).position(), @position() - Int(result))
 
   // It doesn't give up early, and the tree shows where it did.
   claim result or @has_given_up(followed_by)
@@ -56,9 +56,9 @@ pub fn Parser.expect_start(
     @has_new_diagnostic(old self)
   }
 
-  claim @has_not_skipped(starts, old self) and @has_not_skipped(followed_by, old self)
-  claim @passes_only_in_groups(starts, (old self).position(), @position())
-  claim @passes_only_in_groups(followed_by, (old self).position(), @position())
+  claim @has_skipped_up_to(@position(), old self)
+  claim @passes_only_in_whole_groups(starts, (old self).position(), @position())
+  claim @passes_only_in_whole_groups(followed_by, (old self).position(), @position())
   claim result or @has_given_up(followed_by)
 
   @is_at_any(starts) or @recover(starts, :construct(description), followed_by)
@@ -101,7 +101,7 @@ fn Parser.recover(
   take expected: Expected<T.Kind>,
   followed_by: [T.Kind],
 ) -> Bool {
-  claim @has_not_skipped(wanted, old self) and @has_not_skipped(followed_by, old self)
+  claim @has_skipped_up_to(@position(), old self)
 
   end = @next_stop(@position(), wanted, followed_by)
   @skip_to(end, expected)
@@ -118,10 +118,10 @@ fn Parser.next_stop(edit self, from: Size, wanted: [T.Kind], followed_by: [T.Kin
   claim @splits_no_group(from, result)
 
   // It passes one of these, or a local resuming point, only inside a group that it skips whole.
-  claim @passes_only_in_groups(wanted, from, result)
-  claim @passes_only_in_groups(followed_by, from, result)
+  claim @passes_only_in_whole_groups(wanted, from, result)
+  claim @passes_only_in_whole_groups(followed_by, from, result)
   claim every index in from..result {
-    if @is_declared_at(index) { @is_in_group_within(from, result, index) }
+    if @is_declared_at(index) { @groups.is_in_group_within(from, result, index) }
   }
 
   claim result == @tokens.size

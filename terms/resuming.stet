@@ -22,6 +22,12 @@ pub spec fn Parser.has_entered(
       == before.local_declarations() + [LocalDeclaration { kinds: local, position: @position() }]
 }
 
+// The innermost of the constructs that were open `before` has ended.
+pub spec fn Parser.has_left(self, before: Parser<T, N>) -> Bool {
+  @declarations() == all_but_last(before.declarations())
+    and @local_declarations() == all_but_last(before.local_declarations())
+}
+
 spec fn all_but_last<Item: Exact>(items: [Item]) -> [Item] { items[..max(items.size - 1, 0)] }
 
 // Whether the token at this index is an ordinary resuming point of an open construct.

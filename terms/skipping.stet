@@ -7,15 +7,7 @@ pub spec fn Parser.group_last(self, index: Int) -> Int {
   if 0 <= index < @tokens.size { @groups.last(index) } else { index }
 }
 
-// Whether this token is inside, or closes, a group that opens at or after `from`.
-pub spec fn Parser.is_in_group_from(self, from: Int, index: Int) -> Bool {
-  from <= @groups.holder(index)
-}
-
-spec fn Parser.is_in_group_within(self, from: Int, end: Int, index: Int) -> Bool {
-  any opening in from..index { index <= @group_last(opening) < end }
-}
-
+// Whether the group that opens here has an ordinary resuming point after its opening bracket.
 spec fn Parser.holds_ordinary(self, opening: Int) -> Bool {
   any index in opening + 1..=@group_last(opening) { @is_ordinary_at(index) }
 }
@@ -33,7 +25,12 @@ pub spec fn Parser.skipped(self) -> [Int] { tree.skipped(@builder.pending) }
 // ahead.
 pub spec fn Parser.may_skip(self, index: Int) -> Bool {
   not @is_ordinary_at(index)
-    and (not @is_declared_at(index) or @is_in_group_from(@position(), index))
+    and (not @is_declared_at(index) or @groups.is_in_group_within(@position(), @tokens.size, index))
+}
+
+// The tokens that have been put in error nodes since `before` are just those from there to `end`.
+pub spec fn Parser.has_skipped_up_to(self, end: Int, before: Parser<T, N>) -> Bool {
+  @skipped() == before.skipped() + range_list(before.position(), end)
 }
 
 // No token of these kinds has been put in an error node since `before`, even in a group.
@@ -43,20 +40,27 @@ pub spec fn Parser.has_skipped_none(self, kinds: [T.Kind], before: Parser<T, N>)
   }
 }
 
-// No token of these kinds has been put in an error node since `before`, except as part of a group
-// that has opened since then.
-pub spec fn Parser.has_not_skipped(self, kinds: [T.Kind], before: Parser<T, N>) -> Bool {
+// A token of these kinds has been put in an error node since `before` only if it's in a group that
+// has opened since then. The rest of that group needn't have been skipped.
+pub spec fn Parser.has_skipped_only_in_later_groups(
+  self,
+  kinds: [T.Kind],
+  before: Parser<T, N>,
+) -> Bool {
   every index, token in @tokens {
     if kinds.has(token.kind()) and @skipped().has(index) {
-      before.skipped().has(index) or before.is_in_group_from(before.position(), index)
+      before.skipped().has(index)
+        or @groups.is_in_group_within(before.position(), @tokens.size, index)
     }
   }
 }
 
 // Among these tokens, each that has one of these kinds is in a group that lies wholly among them.
-pub spec fn Parser.passes_only_in_groups(self, kinds: [T.Kind], from: Int, end: Int) -> Bool {
+pub spec fn Parser.passes_only_in_whole_groups(self, kinds: [T.Kind], from: Int, end: Int) -> Bool {
   every index, token in @tokens {
-    if from <= index < end and kinds.has(token.kind()) { @is_in_group_within(from, end, index) }
+    if from <= index < end and kinds.has(token.kind()) {
+      @groups.is_in_group_within(from, end, index)
+    }
   }
 }
 
