@@ -1,10 +1,6 @@
 // Recovery in a language whose pairs are ( ) and [ ].
-import sim
-import tasks
 import ./descent { ListShape }
-import ./helpers { LetterParser, letters, parsed }
-
-const pairs: List<(Char, Char)> = [('(', ')'), ('[', ']')]
+import ./helpers { LetterParser, accept_rest, bracket_pairs, letters, only_a, panics, parsed }
 
 // Wants an x, which = may follow, and then accepts whatever is left.
 fn want_x(source: Str, resume_at: [Char] = [';']) -> Text {
@@ -12,8 +8,8 @@ fn want_x(source: Str, resume_at: [Char] = [';']) -> Text {
     marker = parser.open(resume_at)
     parser.expect_token('x', followed_by: ['='])
     parser.abandon(marker)
-    while not parser.is_at_end() { parser.advance() }
-  }, pairs: pairs)
+    accept_rest(edit parser)
+  }, pairs: bracket_pairs)
 }
 
 test "a group is skipped whole, with the wanted token and one that may follow" {
@@ -37,7 +33,7 @@ test "recovery stops at an opening bracket that's wanted, may follow or is a res
     parser.expect_token('x', followed_by: ['['])
     parser.expect_token('(')
     parser.expect_token(')')
-  }, pairs: pairs)
+  }, pairs: bracket_pairs)
 
   expect outline == "(root <error ?> <missing x> <error [ ] ?> ( )) | 0..4 expected x"
 }
@@ -49,7 +45,7 @@ test "a token stops keeping groups from being skipped when its construct ends" {
     parser.abandon(marker)
     parser.expect_token('x')
     parser.advance()
-  }, pairs: pairs)
+  }, pairs: bracket_pairs)
 
   expect outline == "(root <error (> x <error ( x ; )> x )) | 0..1 expected x | 2..6 expected x"
 }
@@ -62,8 +58,8 @@ test "a token keeps groups from being skipped again when it's declared again" {
       parser.abandon(marker)
     }
 
-    while not parser.is_at_end() { parser.advance() }
-  }, pairs: pairs)
+    accept_rest(edit parser)
+  }, pairs: bracket_pairs)
 
   expect outline
     == "(root <error (> x <error ( x ; )> x <error (> x ; ) ))"
@@ -79,8 +75,8 @@ fn want_x_locally(source: Str, before: Size, after: Size) -> Text {
     for _ in 0..after { parser.advance() }
     parser.expect_token('x')
     parser.abandon(marker)
-    while not parser.is_at_end() { parser.advance() }
-  }, pairs: pairs)
+    accept_rest(edit parser)
+  }, pairs: bracket_pairs)
 }
 
 test "a local resuming point is skipped with a group, and stops recovery after it" {
@@ -108,7 +104,7 @@ test "each declaration of a kind is judged separately" {
     parser.expect_token('x')
     parser.abandon(outer)
     parser.advance()
-  }, pairs: pairs)
+  }, pairs: bracket_pairs)
 
   expect outline
     == "(root ( <missing x> <error ;> x <error )> <missing x> ;) | 1..2 expected x | 3..4 expected x"
@@ -117,7 +113,7 @@ test "each declaration of a kind is judged separately" {
 // A search of each group as far as its resuming point would take some 10^11 steps.
 test "nested groups take linear time, even if the resuming point in them keeps changing" {
   tokens = letters("[x".repeat(300_000) + ";!" + "]".repeat(300_000))
-  var parser = LetterParser.new(tokens, pairs: pairs)
+  var parser = LetterParser.new(tokens, pairs: bracket_pairs)
   for level in 0..300_000 {
     marker = parser.open(resume_at: [if level % 2 == 0 { ';' } else { '!' }])
     parser.expect_token('x')
@@ -129,11 +125,9 @@ test "nested groups take linear time, even if the resuming point in them keeps c
 
 const items = ListShape<Char> { description: "an item", starts: ['a', '('], until: [] }
 
-fn only_a(edit parser: LetterParser) { _ = parser.eat('a') }
-
 test "a list skips a group that holds an item, and one that its item function leaves" {
   source = each("[a]a", "(a)a")
-  expect parsed(source, (edit parser) => parser.list(items, only_a), pairs: pairs)
+  expect parsed(source, (edit parser) => parser.list(items, only_a), pairs: bracket_pairs)
     == "(root <error {source[..1]} a {source[2..3]}> a) | 0..3 expected an item"
 }
 
@@ -154,8 +148,8 @@ fn open_item(edit parser: LetterParser) {
 fn local_list(source: Str) -> Text {
   parsed(source, (edit parser) => {
     parser.list(local_items, open_item)
-    while not parser.is_at_end() { parser.advance() }
-  }, pairs: pairs)
+    accept_rest(edit parser)
+  }, pairs: bracket_pairs)
 }
 
 test "a list's local separator and ending are skipped with a group" {
@@ -172,22 +166,17 @@ test "a list heeds its local separator and ending inside a group that isn't skip
 }
 
 test "brackets that are skipped don't count towards the depth limit" {
-  outline = parsed("[[[a]]]a", (edit parser) => parser.list(items, only_a), 1, pairs)
+  outline = parsed("[[[a]]]a", (edit parser) => parser.list(items, only_a), 1, bracket_pairs)
   expect outline == "(root <error [ [ [ a ] ] ]> a) | 0..7 expected an item"
-}
-
-fn is_refused(source: Str, brackets: [(Char, Char)]) -> Bool {
-  sim.allow_panics(1)
-  _ = tasks.isolated(() => parsed(source, only_a, pairs: brackets)) catch _ { return true }
-  false
 }
 
 test "using a kind twice in the pairs is a bug in the grammar, on any input" {
   source = each("", "a", "(a)")
-  expect not is_refused(source, pairs)
-  expect is_refused(source, [('|', '|')])
-  expect is_refused(
+  expect not panics(source, only_a, bracket_pairs)
+  expect panics(source, only_a, [('|', '|')])
+  expect panics(
     source,
-    pairs + [each(('(', '>'), (')', '>'), ('<', '('), ('<', ']'), ('[', ']'))],
+    only_a,
+    bracket_pairs + [each(('(', '>'), (')', '>'), ('<', '('), ('<', ']'), ('[', ']'))],
   )
 }

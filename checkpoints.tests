@@ -1,10 +1,8 @@
 // Runs generated grammars that use a checkpoint anywhere, rightly or wrongly. Whether one panics
 // has to depend only on its calls, or a mistake could pass every test and then crash on broken
 // input.
-import sim
-import tasks
 import ./descent { Checkpoint }
-import ./helpers { LetterParser, parsed }
+import ./helpers { LetterParser, panics, parsed }
 
 // The grammar keeps only its latest checkpoint.
 type Step = expect_a | take_checkpoint | node(Construct)
@@ -41,25 +39,18 @@ fn is_misused(steps: [Step], here: List<Size>, edit taken_in: List<Size>) -> Boo
   false
 }
 
-fn panics(source: Str, steps: [Step]) -> Bool {
-  sim.allow_panics(1)
-  _ = tasks.isolated(() => parsed(source, (edit parser) => {
-    var checkpoint = parser.checkpoint()
-    run(edit parser, steps, edit checkpoint)
-  })) catch _ {
-    return true
-  }
-
-  false
-}
-
 test "a checkpoint is refused exactly if other markers are open than when it was taken" (
   steps: List<Step>,
   input: List<Bool>,
 ) {
   source = input.map(is_wanted => if is_wanted { "a" } else { "?" }).join("")
+  is_refused = panics(source, (edit parser) => {
+    var checkpoint = parser.checkpoint()
+    run(edit parser, steps, edit checkpoint)
+  })
+
   var taken_in = List<Size>()
-  expect panics(source, steps) == is_misused(steps, [], edit taken_in)
+  expect is_refused == is_misused(steps, [], edit taken_in)
 }
 
 // These grammars keep every checkpoint, and use them in any order that the documentation allows.

@@ -1,6 +1,4 @@
-import sim
-import tasks
-import ./helpers { LetterParser, letters, parsed }
+import ./helpers { LetterParser, letters, panics, parsed }
 
 fn brackets(edit parser: LetterParser) {
   marker = parser.open()
@@ -151,14 +149,8 @@ test "a node that happens to be empty doesn't spoil a checkpoint" {
   expect parsed("b", nodes_that_begin_together) == "(root (outer (inner (mark) b)))"
 }
 
-fn panics(grammar: fn(edit LetterParser)) -> Bool {
-  sim.allow_panics(1)
-  _ = tasks.isolated(() => parsed("abcd", grammar)) catch _ { return true }
-  false
-}
-
 test "closing markers out of order is a bug in the grammar" {
-  expect panics((edit parser) => {
+  expect panics("abcd", (edit parser) => {
     outer = parser.open()
     inner = parser.open()
     parser.close(outer, "outer")
@@ -167,26 +159,16 @@ test "closing markers out of order is a bug in the grammar" {
 }
 
 test "advancing past the end is a bug in the grammar" {
-  expect not panics((edit parser) => for _ in 0..4 { parser.advance() })
-  expect panics((edit parser) => for _ in 0..5 { parser.advance() })
+  expect not panics("abcd", (edit parser) => for _ in 0..4 { parser.advance() })
+  expect panics("abcd", (edit parser) => for _ in 0..5 { parser.advance() })
 }
 
 test "a parse can't finish while a marker is open" {
-  sim.allow_panics(1)
-  ending = tasks.isolated(() => {
-    tokens = letters("a")
-    var parser = LetterParser.new(tokens)
-    Marker { .. } = take parser.open()
-    parser.finish("root").diagnostics.size
-  }) catch _ {
-    -1
-  }
-
-  expect ending == -1
+  expect panics("a", (edit parser) => { Marker { .. } = take parser.open() })
 }
 
 test "a checkpoint from outside the innermost node is refused" {
-  expect panics((edit parser) => {
+  expect panics("abcd", (edit parser) => {
     start = parser.checkpoint()
     parser.advance()
     outer = parser.open()
@@ -196,7 +178,7 @@ test "a checkpoint from outside the innermost node is refused" {
 }
 
 test "a checkpoint from outside the innermost node is refused even if nothing lies between" {
-  expect panics((edit parser) => {
+  expect panics("abcd", (edit parser) => {
     start = parser.checkpoint()
     _ = parser.expect_start(['a'], "a")
     outer = parser.open()
@@ -207,7 +189,7 @@ test "a checkpoint from outside the innermost node is refused even if nothing li
 }
 
 test "a checkpoint that a node has closed across is refused" {
-  expect panics((edit parser) => {
+  expect panics("abcd", (edit parser) => {
     marker = parser.open()
     parser.advance()
     inside = parser.checkpoint()
@@ -220,7 +202,7 @@ test "a checkpoint that a node has closed across is refused" {
 
 test "a checkpoint that a node from an earlier one has been made across is refused" {
   wanted = each('a', 'x')
-  expect panics((edit parser) => {
+  expect panics("abcd", (edit parser) => {
     first = parser.checkpoint()
     parser.expect_token(wanted, followed_by: ['a'])
     second = parser.checkpoint()
@@ -235,7 +217,7 @@ test "an error can't start past the next token, at another parse's checkpoint" {
   var other = LetterParser.new(tokens)
   other.advance()
   ahead = other.checkpoint()
-  expect panics((edit parser) => parser.report_from(ahead, "wrong"))
+  expect panics("abcd", (edit parser) => parser.report_from(ahead, "wrong"))
 }
 
 fn negation(edit parser: LetterParser) {

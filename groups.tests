@@ -1,9 +1,7 @@
-import ./helpers { letters }
-
-const brackets: List<(Char, Char)> = [('(', ')'), ('[', ']')]
+import ./helpers { bracket_pairs, letters, sources_up_to }
 
 fn groups_in(source: Str) -> List<Text> {
-  groups = Groups.of(letters(source), brackets)
+  groups = Groups.of(letters(source), bracket_pairs)
   var found = List<Text>()
   for index in 0..source.size {
     if groups.last(index) > index { found.push(source[index..groups.last(index) + 1]) }
@@ -31,13 +29,8 @@ fn is_group(source: Str) -> Bool {
 }
 
 test "every short input has just the groups that shrink to a pair" {
-  var sources: List<Text> = [""]
-  for _ in 0..6 {
-    sources = [""] + sources.flat_map(rest => ["a", "(", ")", "[", "]"].map(first => first + rest))
-  }
-
-  for source in sources {
-    groups = Groups.of(letters(source), brackets)
+  for source in sources_up_to(6, "a()[]") {
+    groups = Groups.of(letters(source), bracket_pairs)
     var innermosts = List.filled(source.size, -1)
     for first in 0..source.size {
       for last in first + 1..source.size {

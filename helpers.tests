@@ -1,4 +1,6 @@
 // A language for tests, in which each character is a token and is its own kind.
+import sim
+import tasks
 import ./descent { Parser, Token, default_depth_limit }
 
 pub data Letter { character: Char }
@@ -8,6 +10,11 @@ pub Letter is Token {
 }
 
 pub type LetterParser = Parser<Letter, Text>
+
+pub const bracket_pairs: List<(Char, Char)> = [('(', ')'), ('[', ']')]
+
+// Generated tests draw their kinds from a few cases with one-letter names, and this is such a name.
+pub fn letter<Kind: Shown>(kind: Kind) -> Char { "{kind}".char_list()[0] }
 
 pub fn letters(source: Str) -> List<Letter> {
   source.char_list().map(character => Letter { character })
@@ -30,4 +37,26 @@ pub fn parsed(
   }
 
   text
+}
+
+pub fn panics(source: Str, grammar: fn(edit LetterParser), pairs: [(Char, Char)] = []) -> Bool {
+  sim.allow_panics(1)
+  _ = tasks.isolated(() => parsed(source, grammar, pairs: pairs)) catch _ { return true }
+  false
+}
+
+pub fn only_a(edit parser: LetterParser) { _ = parser.eat('a') }
+
+pub fn accept_rest(edit parser: LetterParser) {
+  while not parser.is_at_end() { parser.advance() }
+}
+
+// Every source of up to this many characters from the alphabet.
+pub fn sources_up_to(size: Size, alphabet: Str) -> List<Text> {
+  var sources: List<Text> = [""]
+  for _ in 0..size {
+    sources = [""] + sources.flat_map(rest => alphabet.char_list().map(first => "{first}{rest}"))
+  }
+
+  sources
 }

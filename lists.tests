@@ -1,4 +1,4 @@
-import ./helpers { LetterParser, parsed }
+import ./helpers { LetterParser, accept_rest, only_a, parsed, sources_up_to }
 
 const plain = ListShape<Char> { description: "an item", starts: ['a', 'b'], until: [')'] }
 const commas = ListShape<Char> { ..plain, separator: ',' }
@@ -14,7 +14,7 @@ fn list_of(source: Str, shape: ListShape<Char>, parse_item: fn(edit LetterParser
     marker = parser.open(resume_at: [';'])
     parser.list(shape, parse_item)
     parser.close(marker, "list")
-    while not parser.is_at_end() { parser.advance() }
+    accept_rest(edit parser)
   })
 }
 
@@ -95,8 +95,6 @@ test "each of several tokens ends the list, even one that could begin an item or
   expect list_of("a{end}a", shape, item) == "(root (list a) {end} a)"
 }
 
-fn only_a(edit parser: LetterParser) { _ = parser.eat('a') }
-
 test "a token that the item function leaves is skipped" {
   expect list_of("b?ab", plain, only_a)
     == "(root (list <error b ?> a <error b>)) | 0..2 expected an item | 3..4 expected an item"
@@ -109,15 +107,6 @@ test "a resuming point that the item function leaves stops the list" {
 test "items can be empty, if the separator is among their starts" {
   shape = ListShape { ..commas, starts: ['a', ','] }
   expect list_of(",a,,a", shape, only_a) == "(root (list , a , , a))"
-}
-
-fn sources_up_to(size: Size) -> List<Text> {
-  var sources: List<Text> = [""]
-  for _ in 0..size {
-    sources = [""] + sources.flat_map(rest => ["a", ",", "?", ")", ";"].map(first => first + rest))
-  }
-
-  sources
 }
 
 test "a short list has no error exactly if it's written correctly" {
@@ -140,7 +129,7 @@ test "a short list has no error exactly if it's written correctly" {
     }
   }
 
-  for source in sources_up_to(5) {
+  for source in sources_up_to(5, "a,?);") {
     body = source[..source.find_in(ascii_set(");")) else source.size]
     outline = list_of(source, shape, item)
     expect outline.contains("|") != correct.has(body)

@@ -1,7 +1,7 @@
 // Runs generated grammars on generated input, in the real parser and in a plain model of it. Both
 // keep a log of what each call answered, and of what the grammar could see after it.
 import ./descent { Checkpoint, ListShape, Marker, default_depth_limit }
-import ./helpers { LetterParser, parsed }
+import ./helpers { LetterParser, letter, parsed }
 
 // With few kinds, the input and the grammar often name the same one.
 type Kind = a | b | c | d | e
@@ -43,8 +43,6 @@ type Rule =
 
 type Log = List<Text>
 type Pairs = List<(Kind, Kind)>
-
-fn letter(kind: Kind) -> Char { kind.name.char_list()[0] }
 
 fn just(kind: Kind?) -> List<Kind> {
   if kind is some(it) { [it] } else { [] }

@@ -1,10 +1,8 @@
 // A wrong answer from the index only costs the parser time, so its own tests wouldn't notice one.
-import ./helpers { letters }
+import ./helpers { letter, letters }
 
 type Kind = a | b | c | d
 type Step = enter(Kind, Kind?) | leave | move_on(Bool)
-
-fn letter(kind: Kind) -> Char { kind.name.char_list()[0] }
 
 test "the index finds the first resuming point, however those change" (
   input: [Kind; 24],

@@ -4,16 +4,7 @@
 # it from the project's top after changing a claim in lists.stet.
 set -eu
 
-package=$PWD
-work=$(mktemp -d)
-trap 'rm -rf "$work"' EXIT
-
-# Prints README.md's block of code in this language.
-block() { sed -n "/^\`\`\`$1\$/,/^\`\`\`\$/p" "$package/README.md" | sed '1d;$d'; }
-
-stet new "$work/user" tool empty
-cd "$work/user"
-stet add "$package" local/descent
+. test/support/new_importer.sh
 
 echo "A user can rely on a claim of the package's, with no claims on their own grammar."
 block stet | sed '/^fn main/,$d' > src/main.stet

@@ -2,16 +2,7 @@
 # Uses the package from a separate project, with the example in README.md as its program.
 set -eu
 
-package=$PWD
-work=$(mktemp -d)
-trap 'rm -rf "$work"' EXIT
-
-# Prints README.md's block of code in this language.
-block() { sed -n "/^\`\`\`$1\$/,/^\`\`\`\$/p" "$package/README.md" | sed '1d;$d'; }
-
-stet new "$work/user" tool empty
-cd "$work/user"
-stet add "$package" local/descent
+. test/support/new_importer.sh
 
 echo "The example prints what README.md says."
 block stet > src/main.stet
