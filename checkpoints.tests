@@ -1,60 +1,116 @@
-// Runs generated grammars that use a checkpoint anywhere, rightly or wrongly. Whether one panics
-// has to depend only on its calls, or a mistake could pass every test and then crash on broken
-// input.
+// What a node holds when it's opened at a checkpoint: first in examples, and then in generated
+// grammars. checkpoint_misuse.tests has the checkpoints that are refused.
 import ./descent { Checkpoint }
-import ./helpers { LetterParser, panics, parsed }
+import ./helpers { LetterParser, parsed }
 
-// The grammar keeps only its latest checkpoint.
-type Step = expect_a | take_checkpoint | node(Construct)
-
-data Construct { is_at_checkpoint: Bool, inside: List<Step>, is_abandoned: Bool }
-
-fn run(edit parser: LetterParser, steps: [Step], edit checkpoint: Checkpoint) {
-  for step in steps {
-    match step {
-      :expect_a => _ = parser.expect_token('a')
-      :take_checkpoint => checkpoint = parser.checkpoint()
-      :node(construct) => {
-        marker = if construct.is_at_checkpoint { parser.open_at(checkpoint) } else { parser.open() }
-        run(edit parser, construct.inside, edit checkpoint)
-        if construct.is_abandoned { parser.abandon(marker) } else { parser.close(marker, "node") }
-      }
-    }
+fn sum(edit parser: LetterParser) {
+  start = parser.checkpoint()
+  parser.expect_token('1', followed_by: ['+'])
+  while parser.is_at('+') {
+    marker = parser.open_at(start)
+    parser.advance()
+    parser.expect_token('1', followed_by: ['+'])
+    parser.close(marker, "sum")
   }
 }
 
-// A construct is named by the indexes of the steps that lead to it. `taken_in` has the checkpoint.
-fn is_misused(steps: [Step], here: List<Size>, edit taken_in: List<Size>) -> Bool {
-  for index, step in steps {
-    match step {
-      :expect_a => {}
-      :take_checkpoint => taken_in = here
-      :node(construct) => {
-        if construct.is_at_checkpoint and taken_in != here { return true }
-        if is_misused(construct.inside, here + [index], edit taken_in) { return true }
-      }
-    }
-  }
-
-  false
+test "a checkpoint lets operators group to the left" {
+  expect parsed("1", sum) == "(root 1)"
+  expect parsed("1+1+1", sum) == "(root (sum (sum 1 + 1) + 1))"
 }
 
-test "a checkpoint is refused exactly if other markers are open than when it was taken" (
-  steps: List<Step>,
-  input: List<Bool>,
-) {
-  source = input.map(is_wanted => if is_wanted { "a" } else { "?" }).join("")
-  is_refused = panics(source, (edit parser) => {
-    var checkpoint = parser.checkpoint()
-    run(edit parser, steps, edit checkpoint)
-  })
-
-  var taken_in = List<Size>()
-  expect is_refused == is_misused(steps, [], edit taken_in)
+test "a node that's opened at a checkpoint holds the errors since then" {
+  expect parsed("?+1", sum) == "(root (sum <error ?> <missing 1> + 1)) | 0..1 expected 1"
 }
 
-// These grammars keep every checkpoint, and use them in any order that the documentation allows.
-// `wrap` counts back among those that are still good.
+// Makes `left` only after taking the checkpoint at which it ends, and then makes `right` from that.
+fn left_and_right(edit parser: LetterParser, left: Str, right: Str) {
+  first = parser.checkpoint()
+  for kind in left.chars { parser.expect_token(kind, followed_by: ['b']) }
+  second = parser.checkpoint()
+  parser.close(parser.open_at(first), "left")
+  for kind in right.chars { parser.expect_token(kind, followed_by: ['c']) }
+  parser.close(parser.open_at(second), "right")
+}
+
+fn a_then_b(source: Str) -> Text {
+  parsed(source, (edit parser) => left_and_right(edit parser, "a", "b"))
+}
+
+test a_then_b {
+  "ab"  => "(root (left a) (right b))"
+  "?ab" => "(root (left <error ?> a) (right b)) | 0..1 expected a"
+  "?b"  => "(root (left <error ?> <missing a>) (right b)) | 0..1 expected a"
+}
+
+fn aa_then_bc(source: Str) -> Text {
+  parsed(source, (edit parser) => left_and_right(edit parser, "aa", "bc"))
+}
+
+test aa_then_bc {
+  "aabc" => "(root (left a a) (right b c))"
+  "aac"  => "(root (left a a) (right <missing b> c)) | 2..2 expected b"
+}
+
+test "two checkpoints with nothing between them are one place" {
+  expect parsed("b", (edit parser) => left_and_right(edit parser, "", "b"))
+    == "(root (right (left) b))"
+}
+
+// Takes a checkpoint before each of a, b and c, and then makes a node from each, the last first.
+fn nodes_from_the_right(edit parser: LetterParser) {
+  first = parser.checkpoint()
+  parser.expect_token('a', followed_by: ['b'])
+  second = parser.checkpoint()
+  parser.expect_token('b', followed_by: ['c'])
+  third = parser.checkpoint()
+  parser.expect_token('c')
+  parser.close(parser.open_at(third), "z")
+  parser.close(parser.open_at(second), "y")
+  parser.close(parser.open_at(first), "x")
+}
+
+test "checkpoints at one position keep the missing tokens between them apart" {
+  expect parsed("a?c", nodes_from_the_right)
+    == "(root (x a (y <error ?> <missing b> (z c)))) | 1..2 expected b"
+  expect parsed("", nodes_from_the_right)
+    == "(root (x <missing a> (y <missing b> (z <missing c>)))) | 0..0 expected a"
+}
+
+// Wraps an optional m, and then that with the a before it, and then opens a node where both end.
+fn nodes_that_end_together(edit parser: LetterParser) {
+  first = parser.checkpoint()
+  parser.expect_token('a')
+  second = parser.checkpoint()
+  _ = parser.eat('m')
+  third = parser.checkpoint()
+  parser.close(parser.open_at(second), "mark")
+  parser.close(parser.open_at(first), "left")
+  parser.expect_token('b')
+  parser.close(parser.open_at(third), "right")
+}
+
+// Wraps an optional m, and then opens nodes at the checkpoints from before and after it did so.
+fn nodes_that_begin_together(edit parser: LetterParser) {
+  first = parser.checkpoint()
+  _ = parser.eat('m')
+  second = parser.checkpoint()
+  parser.close(parser.open_at(first), "mark")
+  third = parser.checkpoint()
+  parser.expect_token('b')
+  parser.close(parser.open_at(second), "inner")
+  parser.close(parser.open_at(third), "outer")
+}
+
+test "a node that happens to be empty doesn't spoil a checkpoint" {
+  expect parsed("amb", nodes_that_end_together) == "(root (left a (mark m)) (right b))"
+  expect parsed("ab", nodes_that_end_together) == "(root (left a (mark)) (right b))"
+  expect parsed("mb", nodes_that_begin_together) == "(root (mark m) (outer (inner b)))"
+  expect parsed("b", nodes_that_begin_together) == "(root (outer (inner (mark) b)))"
+}
+
+// The generated grammars keep every checkpoint, and use them in any order that the documentation
+// allows. `wrap` counts back among those that are still good.
 type Call = eat_a | expect_a | take_checkpoint | wrap(u8, Wrapping)
 
 data Wrapping { inside: List<Call>, is_abandoned: Bool }
