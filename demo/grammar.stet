@@ -12,7 +12,7 @@
 // Each function claims that it `continues`, which proves `Parser.list`'s claims for this grammar.
 // A grammar of your own works without such claims.
 
-import descent { ListShape, Parsed }
+import descent { ListShape, Parsed, default_depth_limit }
 import ./lexer { Kind, Token }
 
 pub type Syntax =
@@ -63,8 +63,8 @@ const argument_list = ListShape<Kind> {
   resumes_locally: true,
 }
 
-pub fn parse(tokens: [Token]) -> Parsed<Kind, Syntax> {
-  var parser = Parser.new(tokens, pairs: pairs)
+pub fn parse(tokens: [Token], depth_limit: Size = default_depth_limit) -> Parsed<Kind, Syntax> {
+  var parser = Parser.new(tokens, depth_limit, pairs)
   parser.list(file_statements, statement)
   parser.finish(:file)
 }

@@ -1,4 +1,4 @@
-import descent { Node, Span }
+import descent { Diagnostic, Node, Span }
 import ./lexer
 
 fn outline(source: Str) -> Text {
@@ -6,8 +6,17 @@ fn outline(source: Str) -> Text {
   parse(tokens).root.outline(index => tokens[index].text)
 }
 
+// Writes each diagnostic's span and message. Tokens are counted from the one at `from`.
+fn shown(diagnostics: [Diagnostic<Kind>], from: Size = 0) -> List<Text> {
+  diagnostics.map(each => "{each.span.start - from}..{each.span.end - from}: {each.problem}")
+}
+
+// Shows the source's diagnostics, and also checks that its parse is sound.
 fn errors(source: Str) -> List<Text> {
-  parse(lexer.tokenize(source)).diagnostics.map(each => "{each.span.start}: {each.problem}")
+  tokens = lexer.tokenize(source)
+  parsed = parse(tokens)
+  expect_sound(tokens, parsed)
+  shown(parsed.diagnostics)
 }
 
 test "operators group by precedence, and then to the left" {
@@ -23,17 +32,17 @@ test "a half-typed statement leaves the next one whole" {
 }
 
 test errors {
-  "let = 1;"             => ["1: expected identifier"]
-  "let x 1;"             => ["2: expected '='"]
-  "let x = 1 f();"       => ["4: expected ';'"]
-  "let"                  => ["1: expected identifier"]
-  "f(((1"                => ["5: expected ')'"]
-  "f(1 2);"              => ["3: expected ','"]
-  "1 + é € 2;"           => ["2: expected an expression"]
-  `if { f(); }`          => ["1: expected an expression"]
-  `if a { f( } else { }` => ["5: expected ')'"]
-  `if a { f(); else { }` => ["7: expected '}'"]
-  `} f(); )`             => ["0: expected a statement", "5: expected a statement"]
+  "let = 1;"             => ["1..1: expected identifier"]
+  "let x 1;"             => ["2..2: expected '='"]
+  "let x = 1 f();"       => ["4..4: expected ';'"]
+  "let"                  => ["1..1: expected identifier"]
+  "f(((1"                => ["5..5: expected ')'"]
+  "f(1 2);"              => ["3..3: expected ','"]
+  "1 + é € 2;"           => ["2..4: expected an expression"]
+  `if { f(); }`          => ["1..1: expected an expression"]
+  `if a { f( } else { }` => ["5..5: expected ')'"]
+  `if a { f(); else { }` => ["7..7: expected '}'"]
+  `} f(); )`             => ["0..1: expected a statement", "5..6: expected a statement"]
 }
 
 fn is_call_of_number(node: Node<Kind, Syntax>, tokens: [Token]) -> Bool {
@@ -101,11 +110,8 @@ test "any tokens make a sound tree" (kinds: List<Kind>) {
 
 // Each block opens a marker and a list, so 500 of them reach the default limit.
 test "the brace that goes past the depth limit is where the error starts" {
-  expect errors(`{`.repeat(500)) == [`500: expected '}'`]
-  expect errors(`{`.repeat(501)) == ["500: nested more than 1000 levels deep"]
-
-  tokens = lexer.tokenize(`{`.repeat(501))
-  expect_sound(tokens, parse(tokens))
+  expect errors(`{`.repeat(500)) == [`500..500: expected '}'`]
+  expect errors(`{`.repeat(501)) == ["500..501: nested more than 1000 levels deep"]
 }
 
 test "every sequence of three tokens makes a sound tree" {
@@ -171,19 +177,13 @@ test "a stray character is reported where it stands" {
   expect_sound(tokens, parsed)
 }
 
-// These sources are one line each.
-fn errors_by_column(source: Str) -> List<Text> {
-  tokens = lexer.tokenize(source)
-  parse(tokens).diagnostics.map(each => "1:{tokens[each.span.start].offset + 1}: {each.problem}")
-}
-
 fn call_statement(arguments_text: Str) -> Text {
   "(expression_statement (call f (arguments {arguments_text})) ;)"
 }
 
 test "a group in place of an argument is one error, with the comma in it" {
   source = "f(a, [b, c], d);"
-  expect errors_by_column(source) == ["1:6: expected an argument"]
+  expect errors(source) == ["4..9: expected an argument"]
   expect outline(source)
     == "(file {call_statement("( a , <error [ b , c ]> <missing an argument> , d )")})"
 }
@@ -200,21 +200,20 @@ test "a comma that's left ordinary stops recovery inside a group" {
 
   expect parsed.root.outline(index => tokens[index].text)
     == "(file f ( a , <error [> b , c <error ]> , d ) ;)"
-  expect parsed.diagnostics.map(each => "1:{tokens[each.span.start].offset + 1}: {each.problem}")
-    == ["1:6: expected an argument", "1:11: expected ','"]
+  expect shown(parsed.diagnostics) == ["4..5: expected an argument", "8..9: expected ','"]
 }
 
 test "a call doesn't resume at a comma that isn't its own" {
   source = `if x { f((b, c), d); } e;`
   call = call_statement("( (group ( b <error , c> )) , d )")
-  expect errors_by_column(source) == ["1:12: expected ')'"]
+  expect errors(source) == ["7..9: expected ')'"]
   expect outline(source)
     == "(file (if_statement if x (block \{ {call} })) (expression_statement e ;))"
 }
 
 test "a block in place of an expression is skipped whole" {
   source = `let x = { a; b; }; y;`
-  expect errors_by_column(source) == ["1:9: expected an expression"]
+  expect errors(source) == ["3..9: expected an expression"]
   expect outline(source)
     == `(file (let_statement let x = <error { a ; b ; }> <missing an expression> ;)`
       + " (expression_statement y ;))"
@@ -222,21 +221,21 @@ test "a block in place of an expression is skipped whole" {
 
 test "a group that begins an expression isn't skipped" {
   source = "let x = $ (a); y;"
-  expect errors_by_column(source) == ["1:9: expected an expression"]
+  expect errors(source) == ["3..4: expected an expression"]
   expect outline(source)
     == "(file (let_statement let x = <error $> (group ( a )) ;) (expression_statement y ;))"
 }
 
 test "a semicolon between a call's brackets doesn't end the statement" {
   source = "f(a; b); c;"
-  expect errors_by_column(source) == ["1:4: expected ','"]
+  expect errors(source) == ["3..4: expected ','"]
   expect outline(source)
     == "(file {call_statement("( a <error ;> <missing ','> b )")} (expression_statement c ;))"
 }
 
 test "a semicolon after a bracket that's never closed ends the statement" {
   source = "f(a; g(b);"
-  expect errors_by_column(source) == ["1:4: expected ')'"]
+  expect errors(source) == ["3..3: expected ')'"]
   expect outline(source)
     == "(file {call_statement("( a <missing ')'>")}"
       + " (expression_statement (call g (arguments ( b ))) ;))"
@@ -244,7 +243,7 @@ test "a semicolon after a bracket that's never closed ends the statement" {
 
 test "a group that holds a keyword isn't skipped, though one inside it is" {
   source = "[a; [b] let y = 1; ] z;"
-  expect errors_by_column(source) == [1, 5, 20].map(column => "1:{column}: expected a statement")
+  expect errors(source) == ["0..1", "3..6", "11..12"].map(span => "{span}: expected a statement")
   expect outline(source)
     == "(file <error [> (expression_statement a ;) <error [ b ]> (let_statement let y = 1 ;)"
       + " <error ]> (expression_statement z ;))"
@@ -252,23 +251,22 @@ test "a group that holds a keyword isn't skipped, though one inside it is" {
 
 test "brackets that cross make no group" {
   source = "f([a, (b]), c);"
-  expect errors_by_column(source) == ["1:3: expected an argument", "1:9: expected ')'"]
+  expect errors(source) == ["2..3: expected an argument", "7..8: expected ')'"]
   expect outline(source)
     == "(file {call_statement("( <error [> a , (group ( b <error ]> )) , c )")})"
 }
 
 test "blocks beyond the depth limit are one error, and a later mistake is still reported" {
   source = `{ a; `.repeat(600) + `b; } `.repeat(600) + "let y = ;"
-  expect errors_by_column(source)
-    == ["1:2498: nested more than 1000 levels deep", "1:{source.size}: expected an expression"]
+  expect errors(source)
+    == ["1498..2102: nested more than 1000 levels deep", "3603..3603: expected an expression"]
 }
 
 test "deeply nested groups are one error node" {
   tokens = lexer.tokenize("[".repeat(500_000) + "a" + "]".repeat(500_000))
   parsed = parse(tokens)
   expect parsed.root.children == [:error(Span { start: 0, end: 1_000_001 })]
-  expect parsed.diagnostics.map(each => "{each.span.start}: {each.problem}")
-    == ["0: expected a statement"]
+  expect shown(parsed.diagnostics) == ["0..1000001: expected a statement"]
 }
 
 test "deeply nested groups around a keyword are skipped as far as that" {
@@ -277,8 +275,8 @@ test "deeply nested groups around a keyword are skipped as far as that" {
   expect parsed.root.children is [:error(span), :node(node)]
     and span == Span { start: 0, end: 500_000 }
     and node.kind == :let_statement
-  expect parsed.diagnostics.map(each => "{each.span.start}: {each.problem}")
-    == ["0: expected a statement", "500001: expected identifier"]
+  expect shown(parsed.diagnostics)
+    == ["0..500000: expected a statement", "500001..1000001: expected identifier"]
 }
 
 // This doesn't depend on how recovery works: junk in brackets mustn't harm what's around it.
@@ -306,52 +304,39 @@ test "a group of junk with no keyword does no more harm than a stray character" 
       .replace("$", inserted.map(token => token.text).join(" "))
 }
 
-// These sources are one line each too, and no error starts at their end.
-fn errors_with_spans(source: Str) -> List<Text> {
-  tokens = lexer.tokenize(source)
-  parsed = parse(tokens)
-  expect_sound(tokens, parsed)
-  parsed.diagnostics.map(each => {
-    "1:{tokens[each.span.start].offset + 1}: {each.problem} {each.span.start}..{each.span.end}"
-  })
-}
-
 const number_called = "a number can't be called"
 
 test "a call of a number is reported from the number to the end of its arguments" {
-  expect errors_with_spans("1(2, 3);") == ["1:1: {number_called} 0..6"]
+  expect errors("1(2, 3);") == ["0..6: {number_called}"]
   expect outline("1(2, 3);") == outline("f(2, 3);").replace("call f", "call 1")
 }
 
 test "only the call whose callee is the number itself is reported" {
-  expect errors_with_spans("let x = -7(a)(b) + 8();")
-    == ["1:10: {number_called} 4..8", "1:20: {number_called} 12..15"]
+  expect errors("let x = -7(a)(b) + 8();") == ["4..8: {number_called}", "12..15: {number_called}"]
 }
 
 test "any other callee is allowed" { expect errors("(1)(2); f(1)(2); 1 * (2);").is_empty() }
 
 test "a call of a number is reported in order among other errors" {
-  expect errors_with_spans("let = 5; f(1(2), b); g(;")
-    == ["1:5: expected identifier 1..1", "1:12: {number_called} 6..10", "1:24: expected ')' 16..16"]
+  expect errors("let = 5; f(1(2), b); g(;")
+    == ["1..1: expected identifier", "6..10: {number_called}", "16..16: expected ')'"]
 }
 
 test "a call of a number shares no position with another error" {
-  expect errors_with_spans("1(2 3);") == ["1:5: expected ',' 3..3", "1:6: {number_called} 4..5"]
-  expect errors_with_spans("1(2(3));") == ["1:3: {number_called} 2..6", "1:7: {number_called} 6..7"]
-  expect errors_with_spans("$ 1(2);")
-    == ["1:1: expected a statement 0..1", "1:3: {number_called} 1..5"]
-  expect errors_with_spans("a 1(2);") == ["1:3: expected ';' 1..1", "1:4: {number_called} 2..5"]
-  expect errors("1(2") == ["3: expected ')'"]
+  expect errors("1(2 3);") == ["3..3: expected ','", "4..5: {number_called}"]
+  expect errors("1(2(3));") == ["2..6: {number_called}", "6..7: {number_called}"]
+  expect errors("$ 1(2);") == ["0..1: expected a statement", "1..5: {number_called}"]
+  expect errors("a 1(2);") == ["1..1: expected ';'", "2..5: {number_called}"]
+  expect errors("1(2") == ["3..3: expected ')'"]
 }
 
 test "a mistake just after a call of a number gets its own error" {
-  expect errors_with_spans("1(2) let y = 1;")
-    == ["1:1: {number_called} 0..4", "1:6: expected ';' 4..4"]
-  expect errors_with_spans("1(2) $;") == ["1:1: {number_called} 0..4", "1:6: expected ';' 4..5"]
+  expect errors("1(2) let y = 1;") == ["0..4: {number_called}", "4..4: expected ';'"]
+  expect errors("1(2) $;") == ["0..4: {number_called}", "4..5: expected ';'"]
 }
 
 test "a call of a number isn't reported just after another error" {
-  expect errors_with_spans("1(2;") == ["1:4: expected ')' 3..3"]
+  expect errors("1(2;") == ["3..3: expected ')'"]
 }
 
 test "each of many calls of a number is reported" {
@@ -382,9 +367,8 @@ test "calls of numbers, however broken, have the tree of calls of names" (
 }
 
 test "an if or an else with no block costs one statement" {
-  expect errors_by_column("if a g(b); g(b); h(c d);") == [`1:6: expected '{'`, "1:22: expected ','"]
-  expect errors_by_column(`if a { b; } else g(b); h(c d);`)
-    == [`1:18: expected '{'`, "1:28: expected ','"]
+  expect errors("if a g(b); g(b); h(c d);") == [`2..6: expected '{'`, "15..15: expected ','"]
+  expect errors(`if a { b; } else g(b); h(c d);`) == [`7..11: expected '{'`, "15..15: expected ','"]
 
   parsed = parse(lexer.tokenize("if a\n" + "g(b);\n".repeat(1000) + "h(c d);"))
   expect parsed.root.children.size == 1001 and parsed.diagnostics.size == 2
@@ -396,13 +380,13 @@ test "the statement in place of a block ends at its semicolon, and an else can f
 }
 
 test "a parenthesis that's never closed in a condition ends at a semicolon" {
-  expect errors_by_column("if (a g(b); h(c d);") == ["1:7: expected ')'", "1:17: expected ','"]
-  expect errors_by_column("if f(a; h(c d);") == ["1:7: expected ')'", "1:13: expected ','"]
-  expect errors_by_column(`if f(a; b) { c; }`) == ["1:7: expected ','"]
+  expect errors("if (a g(b); h(c d);") == ["3..7: expected ')'", "11..11: expected ','"]
+  expect errors("if f(a; h(c d);") == ["4..4: expected ')'", "8..8: expected ','"]
+  expect errors(`if f(a; b) { c; }`) == ["4..5: expected ','"]
 }
 
 test "a block is still found after junk that has no semicolon, or has one in a group" {
-  expect errors_by_column(`if a = b { c; }`) == [`1:6: expected '{'`]
+  expect errors(`if a = b { c; }`) == [`2..4: expected '{'`]
   expect outline(`if a = b { c; }`)
     == `(file (if_statement if a (block <error = b> { (expression_statement c ;) })))`
   expect outline(`if a [;] { c; }`)
@@ -411,49 +395,43 @@ test "a block is still found after junk that has no semicolon, or has one in a g
 
 test "the search for a block stops at the brace that closes an enclosing one" {
   source = `{ if a } b;`
-  expect errors_with_spans(source) == [`1:8: expected '{' 3..3`]
+  expect errors(source) == [`3..3: expected '{'`]
   expect outline(source)
     == `(file (block { (if_statement if a (block <missing '{'>)) }) (expression_statement b ;))`
 }
 
 test "a call of a number, a missing block and a mistake below them each get an error" {
-  expect errors_with_spans("if 1(2) b; c d;")
-    == ["1:4: {number_called} 1..5", `1:9: expected '{' 5..6`, "1:14: expected ';' 8..8"]
+  expect errors("if 1(2) b; c d;")
+    == ["1..5: {number_called}", `5..6: expected '{'`, "8..8: expected ';'"]
 }
 
 test "an unclosed bracket and a stray one below it make a group" {
   (paired, unclosed) = ("f(a; g(b); h(c));", "f(a; g(b); h(c);")
-  expect errors_with_spans(paired) == ["1:4: expected ',' 3..4", "1:10: expected ',' 8..9"]
+  expect errors(paired) == ["3..4: expected ','", "8..9: expected ','"]
   expect parse(lexer.tokenize(paired)).root.children.size == 1
-  expect errors_with_spans(unclosed) == ["1:4: expected ')' 3..3"]
+  expect errors(unclosed) == ["3..3: expected ')'"]
   expect parse(lexer.tokenize(unclosed)).root.children.size == 3
-}
-
-// Enough unclosed blocks put correct statements past the depth limit, which has rules of its own.
-fn parse_at_any_depth(tokens: [Token]) -> Parsed<Kind, Syntax> {
-  var parser = Parser.new(tokens, depth_limit: Size.max_items(), pairs)
-  parser.list(file_statements, statement)
-  parser.finish(:file)
 }
 
 test "correct statements below hundreds of unclosed blocks can be too deep" {
   source = `{`.repeat(496) + `g(b); if 1 { } else { if 1 { let x = 1; } else { } } h(c d);`
-  expect errors(source).first() == "510: nested more than 1000 levels deep"
-}
-
-fn errors_from(tokens: [Token], from: Size) -> List<Text> {
-  parse_at_any_depth(tokens).diagnostics
-    .filter(each => from <= each.span.start < tokens.size)
-    .map(each => "{each.span.start - from}..{each.span.end - from}: {each.problem}")
+  expect errors(source).first() == "510..515: nested more than 1000 levels deep"
 }
 
 // The statement after the broken source may be lost. The rest is parsed as it would be on its own.
 fn expect_one_statement_lost(broken: [Token], rest_source: Str) {
   rest = lexer.tokenize(rest_source)
   tokens = broken + lexer.tokenize("g(b);") + rest
+
+  // Enough unclosed blocks put correct statements past the depth limit, which has rules of its own.
+  (whole, alone) = (parse(tokens, Size.max_items()), parse(rest, Size.max_items()))
   statements = outline(rest_source).trim_prefix("(file").trim_suffix(")")
-  expect parse_at_any_depth(tokens).root.outline(index => tokens[index].text).contains(statements)
-  expect errors_from(tokens, tokens.size - rest.size) == errors_from(rest, 0)
+  expect whole.root.outline(index => tokens[index].text).contains(statements)
+
+  // An unclosed block has its error at the very end.
+  from = tokens.size - rest.size
+  expect shown(whole.diagnostics.filter(each => from <= each.span.start < tokens.size), from)
+    == shown(alone.diagnostics)
 }
 
 test "whatever is typed above correct statements costs one of them at most" (
