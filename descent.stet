@@ -14,7 +14,8 @@ import ./diagnostics { Reporter }
 import ./groups { group_last }
 import ./nesting { Nesting }
 import ./obstacles { Obstacles }
-import ./tree { Builder, Place }
+import ./places { Place }
+import ./tree { Builder }
 
 pub type Span = tree.Span
 pub type Element<K: Owned, N: Owned> = tree.Element<K, N>
@@ -90,7 +91,7 @@ pub unique type Parser<T: Token, N: Owned> {
 pub unique type Marker { depth: Size } must finish
 
 // A place among the children of the innermost node, at which you can later begin a node or an
-// error.
+// error. places.stet explains how it's found again.
 pub type Checkpoint { construct: Size, place: Place, position: Size }
 
 pub data Parsed<K: Owned, N: Owned> { root: Node<K, N>, diagnostics: List<Diagnostic<K>> }
@@ -201,7 +202,8 @@ pub fn Parser.open(
 pub fn Parser.checkpoint(self) -> Checkpoint {
   claim result.position == @position()
 
-  Checkpoint { construct: @nesting.innermost_id(), place: @builder.place(), position: @position() }
+  place = @builder.places.end()
+  Checkpoint { construct: @nesting.innermost_id(), place, position: @position() }
 }
 
 // Like `open`, but the node also holds all that was parsed since the checkpoint, as a binary
@@ -217,7 +219,12 @@ pub fn Parser.open_at(
   claim @has_entered(resume_at, resume_locally_at, old self)
   claim @position() == (old self).position() and @has_same_errors(old self)
 
-  first_child = @child_at(checkpoint) else panic("the checkpoint isn't in the innermost node")
+  // If a node has been made across the checkpoint, this child may start at another token.
+  first_child = @builder.places.first_after(checkpoint.place, @nesting.first_child())
+  is_good = checkpoint.construct == @nesting.innermost_id()
+    and checkpoint.position == @builder.start_of(first_child)
+  if not is_good { panic("the checkpoint isn't in the innermost node") }
+
   @begin_construct(first_child, resume_at, resume_locally_at)
 }
 
@@ -230,13 +237,6 @@ fn Parser.begin_construct(
   @nesting.enter(first_child, resume_at, resume_locally_at, @position())
   @obstacles.declare(resume_at)
   Marker { depth: @nesting.depth() }
-}
-
-// Returns the index, among the builder's pending elements, of the first one after the checkpoint.
-fn Parser.child_at(self, checkpoint: Checkpoint) -> Size? {
-  if checkpoint.construct != @nesting.innermost_id() { return none }
-  child = @builder.child_at(checkpoint.place, @nesting.first_child())
-  if @builder.start_of(child) == checkpoint.position { child } else { none }
 }
 
 // Ends the innermost node, which holds all that was parsed since it was opened.
@@ -268,7 +268,7 @@ fn Parser.end_construct(edit self, take marker: Marker) -> Size {
 // left go in an error node.
 pub fn Parser.finish(take self, take kind: N) -> Parsed<T.Kind, N> {
   require @nesting.depth() == 0
-  claim tree.leaves(result.root.children) == range_list(0, old @tokens.size)
+  claim tree.token_indexes(result.root.children) == range_list(0, old @tokens.size)
   claim result.root.span == Span { start: 0, end: old @tokens.size }
   claim diagnostics.are_apart(result.diagnostics)
   claim every fault in tree.faults(result.root.children) {

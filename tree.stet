@@ -3,6 +3,8 @@
 // A tree refers to tokens by their index in the parser's input. K is the type of a token's kind,
 // and N is the type of a node's kind.
 
+import ./places { Places }
+
 // The tokens from `start` up to, but not including, `end`.
 pub data Span { start: Size, end: Size } where start <= end
 
@@ -35,11 +37,11 @@ pub type Node<K: Owned, N: Owned> {
   pub readonly children: List<Element<K, N>>,
 }
   // A node holds each token of its span exactly once, in order.
-  claim leaves(@children) == range_list(@span.start, @span.end)
+  claim token_indexes(@children) == range_list(@span.start, @span.end)
 
 pub fn Element.span(self) -> Span {
   claim result.start == start_index(self)
-  claim leaves_of(self) == range_list(result.start, result.end)
+  claim token_indexes_of(self) == range_list(result.start, result.end)
 
   match self {
     :token(index) => Span { start: index, end: index + 1 }
@@ -87,44 +89,26 @@ pub fn Node.outline<K: Owned + Shown, N: Owned + Shown>(self, text_of: fn(Size) 
   text + ")".repeat(unclosed)
 }
 
-// A place in the tree, by what comes before it. Unlike an index among a node's children, this stays
-// the same when some of those are made into a node. A leaf is any element but a node.
-internal data Place { leaves: Int, empty_nodes: Size }
-
-Place is Ordered
-
 // Holds the elements that have no parent yet. `position` is the first token that isn't among them.
 internal type Builder<K: Owned, N: Owned> {
   pub readonly position: Size = 0,
   pub readonly pending: List<Element<K, N>> = [],
-
-  // The place at which each pending element begins.
-  places: List<Place> = [],
-  empty_nodes: Size = 0,
-
-  // How many fewer elements are pending because several were made into one node.
-  merged: Size = 0,
+  pub readonly places: Places = Places.new(),
 }
-  claim @places.size == @pending.size
-  claim leaves(@pending) == range_list(0, @position)
-  claim every i, element in @pending { start_index(element) == leaves(@pending[..i]).size }
+  claim @places.starts.size == @pending.size
+  claim token_indexes(@pending) == range_list(0, @position)
+  claim every i, element in @pending { start_index(element) == token_indexes(@pending[..i]).size }
 
 internal fn Builder.new() -> Builder<K, N> { Builder {} }
 
-// The place after all that has been added. Leaves have no counter of their own, since recovery adds
-// them, and couldn't then be proved never to overflow it.
-internal fn Builder.place(self) -> Place {
-  Place { leaves: @pending.size + @merged - @empty_nodes, empty_nodes: @empty_nodes }
-}
-
 internal fn Builder.add_token(edit self) {
-  @places.push(@place())
+  @places.add_leaf()
   @pending.push(:token(@position))
   @position += 1
 }
 
 internal fn Builder.add_missing(edit self, take expected: Expected<K>) {
-  @places.push(@place())
+  @places.add_leaf()
   @pending.push(:missing(Missing { position: @position, expected }))
 }
 
@@ -132,7 +116,7 @@ internal fn Builder.add_missing(edit self, take expected: Expected<K>) {
 internal fn Builder.add_error(edit self, end: Size) {
   require end > @position
 
-  @places.push(@place())
+  @places.add_leaf()
   @pending.push(:error(Span { start: @position, end }))
   @position = end
 }
@@ -145,33 +129,12 @@ internal fn Builder.start_of(self, child: Size) -> Size {
   if child < @pending.size { @pending[child].span().start } else { @position }
 }
 
-// Returns the index of the first pending element that comes after this place, from `first` on.
-//
-// Whether a node is empty depends on the input, so an empty one mustn't trap a place inside the
-// node around it. If only empty nodes lie between the place and that node's start, it's the start.
-internal fn Builder.child_at(self, place: Place, first: Size) -> Size {
-  require first <= @pending.size
-  claim first <= result <= @pending.size
-
-  child = first + @places[first..].partition_point(each => each < place)
-  next = @places.get(child) else @place()
-  is_at_start = child > first and @places[child - 1].leaves == place.leaves
-  if is_at_start and place.leaves < next.leaves { child - 1 } else { child }
-}
-
 // Moves the pending elements from `first_child` on into a new node, which takes their place.
 internal fn Builder.wrap(edit self, first_child: Size, take kind: N) {
   require first_child <= @pending.size
 
   span = Span { start: @start_of(first_child), end: @position }
-  if first_child == @pending.size {
-    @places.push(@place())
-    @empty_nodes += 1
-  } else {
-    @places.truncate(first_child + 1)
-    @merged += @pending.size - @places.size
-  }
-
+  @places.add_node(first_child)
   children = @pending.split_off(first_child)
   @pending.push(:node(Node { kind, span, children }))
 }
@@ -181,16 +144,16 @@ internal fn Builder.finish(take self, take kind: N) -> Node<K, N> {
 }
 
 // The indexes of the tokens in these elements and below them, from left to right.
-pub spec fn leaves<K: Owned, N: Owned>(elements: [Element<K, N>]) -> [Int] {
-  elements.flat_map(element => leaves_of(element))
+pub spec fn token_indexes<K: Owned, N: Owned>(elements: [Element<K, N>]) -> [Int] {
+  elements.flat_map(element => token_indexes_of(element))
 }
 
-pub spec fn leaves_of<K: Owned, N: Owned>(element: Element<K, N>) -> [Int] {
+pub spec fn token_indexes_of<K: Owned, N: Owned>(element: Element<K, N>) -> [Int] {
   match element {
     :token(index) => [index]
     :missing(_) => []
     :error(span) => range_list(span.start, span.end)
-    :node(node) => node.children.flat_map(child => leaves_of(child))
+    :node(node) => node.children.flat_map(child => token_indexes_of(child))
   }
 }
 
