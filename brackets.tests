@@ -1,5 +1,5 @@
 // Recovery in a language whose pairs are ( ) and [ ].
-import ./descent { ListShape }
+import ./descent { ListShape, Marker }
 import ./helpers { LetterParser, accept_rest, bracket_pairs, letters, only_a, panics, parsed }
 
 // Wants an x, which = may follow, and then accepts whatever is left.
@@ -121,6 +121,22 @@ test "nested groups take linear time, even if the resuming point in them keeps c
   }
 
   expect parser.position() == 600_000
+}
+
+// Going through every open construct for each group would take some 10^11 steps.
+test "groups side by side take linear time, even if each is deeper in the grammar than the last" {
+  tokens = letters("[;]".repeat(300_000))
+  var parser = LetterParser.new(tokens, depth_limit: 300_000, pairs: bracket_pairs)
+  var markers = List<Marker>()
+  for _ in 0..300_000 {
+    markers.push(parser.open(resume_at: [';']))
+    parser.expect_token(';')
+    parser.expect_token(']')
+  }
+
+  while markers.pop() is some(marker) { parser.abandon(marker) }
+  markers.drop_empty()
+  expect parser.finish("root").diagnostics.size == 300_000
 }
 
 const items = ListShape<Char> { description: "an item", starts: ['a', '('], until: [] }

@@ -13,7 +13,7 @@ part terms/resuming, terms/skipping, terms/errors, terms/depth, terms/list_steps
 import ./diagnostics { Reporter }
 import ./groups { group_last }
 import ./nesting { Nesting }
-import ./obstacles { Obstacles }
+import ./obstacles { ObstacleCache }
 import ./places { Place }
 import ./tree { Builder }
 
@@ -52,8 +52,8 @@ pub unique type Parser<T: Token, N: Owned> {
   // opened there, so that a token which the grammar has just looked at is still there after `open`.
   is_too_deep: Bool = false,
 
-  // The index of the last group that was searched and couldn't be skipped whole.
-  obstacles: Obstacles<T.Kind>,
+  // This saves recovery from searching nested groups again and again, and changes no answer.
+  obstacle_cache: ObstacleCache<T>,
 }
   claim @groups.fits(@tokens.size)
   claim @reporter.reach() <= @builder.position <= @tokens.size
@@ -122,7 +122,7 @@ pub fn Parser.new(
     reporter: Reporter.new(),
     nesting: Nesting.new(),
     depth_limit,
-    obstacles: Obstacles.new(),
+    obstacle_cache: ObstacleCache.new(),
   }
 }
 
@@ -235,7 +235,6 @@ fn Parser.begin_construct(
   resume_locally_at: [T.Kind],
 ) -> Marker {
   @nesting.enter(first_child, resume_at, resume_locally_at, @position())
-  @obstacles.declare(resume_at)
   Marker { depth: @nesting.depth() }
 }
 

@@ -41,7 +41,7 @@ internal fn Nesting.new() -> Nesting<K> { Nesting {} }
 
 internal fn Nesting.depth(self) -> Size { @constructs.size }
 
-// No two constructs of one parse have the same id, and the root's is 0.
+// Each construct has a higher id than all that began before it, and the root's is 0.
 internal fn Nesting.innermost_id(self) -> Size { @constructs.last()?.id else 0 }
 
 // Where the children of the innermost construct begin. Outside any construct, they're the root's.
@@ -60,6 +60,13 @@ internal fn Nesting.resumes_locally_at(self, kind: K, opening: Int) -> Bool {
   claim result == holds_in(@local_declarations, kind, opening)
 
   @local.has_after(kind, opening)
+}
+
+// The ordinary resuming points of the open constructs that began after the one with this id.
+internal fn Nesting.ordinary_points_after(self, id: Size) -> [Point<K>] {
+  last_older = @constructs.find_last_where(construct => construct.id <= id) else -1
+  from = @constructs.get(last_older + 1)?.ordinary_before else @ordinary.stack.size
+  @ordinary.stack[from..]
 }
 
 internal fn Nesting.enter(

@@ -110,7 +110,8 @@ fn Parser.recover(
   false
 }
 
-// Returns the first position at or after `from` at which recovery has to stop.
+// Returns the first position at or after `from` at which recovery has to stop. It edits the parser
+// only through `step_over`, to keep the obstacle cache up to date.
 fn Parser.next_stop(edit self, from: Size, wanted: [T.Kind], followed_by: [T.Kind]) -> Size {
   proved require from <= @tokens.size
   claim from <= result <= @tokens.size
@@ -142,35 +143,16 @@ fn Parser.next_stop(edit self, from: Size, wanted: [T.Kind], followed_by: [T.Kin
 }
 
 // Returns the position after this token, or after its whole group if it opens one that holds no
-// ordinary resuming point.
+// ordinary resuming point. All that it edits is the cache that makes the search of that group
+// quick.
 fn Parser.step_over(edit self, index: Size) -> Size {
   proved require index < @tokens.size
   claim index < result <= @tokens.size and @splits_no_group(index, result)
   claim result == 1 + if @holds_ordinary(index) { index } else { @group_last(index) }
 
   last = @groups.last(index)
-  if last == index or @has_obstacle(index, last) { index + 1 } else { last + 1 }
-}
-
-// Whether the group with these brackets holds an ordinary resuming point.
-fn Parser.has_obstacle(edit self, opening: Size, closing: Size) -> Bool {
-  proved require closing < @tokens.size
-  claim result == any index in opening + 1..=closing { @is_ordinary_at(index) }
-
-  if @obstacles.first_after(opening, @nesting) is some(index) and opening < index <= closing {
-    if @nesting.resumes_at(@tokens[index].kind()) { return true }
-  }
-
-  // No token is searched more than twice. If this finds nothing, the group is skipped. Otherwise
-  // it's indexed, and the index finds any obstacle in the groups inside it.
-  for index in opening + 1..=closing {
-    if @nesting.resumes_at(@tokens[index].kind()) {
-      @obstacles = obstacles.in_group(@tokens, opening, closing)
-      return true
-    }
-  }
-
-  false
+  if last == index { return index + 1 }
+  if @obstacle_cache.has_obstacle(@tokens, index, last, @nesting) { index + 1 } else { last + 1 }
 }
 
 // Whether the token at this index is a resuming point of either sort.
