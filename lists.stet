@@ -105,94 +105,37 @@ fn ListShape.delimiters<K: Equal + Copy + Owned>(self) -> List<K> {
   kinds
 }
 
+fn ListShape.is_separator<K: Equal + Owned>(self, kind: K) -> Bool {
+  @separator is some(separator) and separator == kind
+}
+
 fn ListShape.is_delimiter<K: Equal + Owned>(self, kind: K) -> Bool {
-  @until.has(kind) or (@separator is some(separator) and separator == kind)
+  @until.has(kind) or @is_separator(kind)
 }
 
 // Moves to the start of the next item, or returns false if the list has ended.
 fn Parser.seek_item(edit self, shape: ListShape<T.Kind>, edit progress: ListProgress) -> Bool {
-  // This is a condition and not a `proved require`, which an importer might have to prove.
-  spec is_ordinary = every kind: T.Kind {
-    if shape.until.has(kind) { (old self).declarations().any(kinds => kinds.has(kind)) }
-  }
-
-  spec is_on_track = (old self).is_within_depth_limit()
-    and (old self).position() >= old progress.next_item_from
-    and old progress.previous != :separator
-  spec wanted = list_step(
-    shape,
-    old @tokens,
-    (old self).resuming_points(),
-    (old self).position(),
-    is_after_item: old progress.previous == :item,
-  )
+  spec from = (old self).position()
+  spec wanted = (old self).wanted_step(shape, old progress)
 
   claim terminates
   claim never panics
   claim @continues(old self)
-
-  // A token that ends the list never begins an item. It's only passed if it's local, and inside a
-  // group that's skipped whole.
-  claim @passes_only_in_whole_groups(shape.until, (old self).position(), @position())
-  claim if is_ordinary {
-    every index in (old self).position()..@position() { not shape.until.has(@tokens[index].kind()) }
-  }
-
-  claim if result { not @is_at_any(shape.until) }
-
-  // It never makes up a separator to take a token at which only an enclosing construct resumes.
-  claim if result and shape.separator is some(separator) and old progress.previous == :item {
-    not @is_declared_at(@position())
-      or @is_at_any(shape.resume_at)
-      or @has_accepted(separator, (old self).position())
-  }
-
-  // Each item begins after the last one did.
-  claim if result {
-    old progress.next_item_from <= @position() < progress.next_item_from <= @tokens.size
-      and @is_at_any(shape.starts)
-      and progress == ListProgress { previous: :item, next_item_from: @position() + 1 }
-  }
-
-  // Where the input matches the shape, the list follows it and adds no error.
-  claim if is_on_track {
-    match wanted {
-      :item(start) => result and @position() == start and @has_same_errors(old self)
-      :end(end) => not result and @position() == end and @has_same_errors(old self)
-      :mismatch => true
-    }
-  }
+  claim @passes_only_in_whole_groups(shape.until, from, @position())
+  claim if result { @has_begun_item(shape, progress, old progress) }
+  claim if result and old progress.previous == :item { @may_take_another_item(shape, from) }
+  claim @has_followed(wanted, result, old self)
 
   // The list doesn't give up early, as long as the item function didn't move the parser back.
-  claim if not result and old progress.next_item_from <= (old self).position() + 1 {
+  claim if not result and old progress.next_item_from <= from + 1 {
     @is_at_end() or @is_at_any(shape.until) or @is_declared_at(@position())
   }
 
   loop {
     invariant @continues(old self)
-    invariant @passes_only_in_whole_groups(shape.until, (old self).position(), @position())
-    invariant if is_ordinary {
-      every index in (old self).position()..@position() {
-        not shape.until.has(@tokens[index].kind())
-      }
-    }
-
-    invariant if is_on_track and wanted is not :mismatch {
-      @has_same_errors(old self)
-        and progress.next_item_from == old progress.next_item_from
-        and if progress.previous == :separator {
-          old progress.previous == :item
-            and @position() == (old self).position() + 1
-            and shape.separates(@tokens[@position() - 1].kind())
-        } else {
-          progress.previous == old progress.previous and @position() == (old self).position()
-        }
-    }
-
-    invariant if progress.previous != old progress.previous and shape.separator is some(separator) {
-      @has_accepted(separator, (old self).position())
-    }
-
+    invariant @passes_only_in_whole_groups(shape.until, from, @position())
+    invariant wanted is :mismatch or @is_partway(shape, progress, old self, old progress)
+    invariant progress.previous == old progress.previous or @has_accepted_separator(shape, from)
     decreases @tokens.size - @builder.position
 
     @skip_to_list_part(shape, progress)
@@ -263,7 +206,7 @@ fn Parser.next_list_part(self, shape: ListShape<T.Kind>, progress: ListProgress)
   kind = @peek() else return :nothing
   if shape.until.has(kind) { return :nothing }
 
-  is_separator = shape.separator is some(separator) and separator == kind
+  is_separator = shape.is_separator(kind)
   is_item = shape.starts.has(kind) and @position() >= progress.next_item_from
   if is_separator and progress.previous == :item { return :separator }
 

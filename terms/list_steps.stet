@@ -1,7 +1,9 @@
-// The terms in which claims say what a list declares, and what correct input to it is.
+// The terms in which claims say what a list declares, what correct input to it is, and how it gets
+// from one item to the next.
 
 part of descent
 
+// The kinds that end the list, and its separator.
 pub spec fn ListShape.delimiting<K: Equal + Owned>(self) -> [K] {
   @until + if @separator is some(separator) { [separator] } else { [] }
 }
@@ -17,9 +19,10 @@ pub spec fn ListShape.local_points<K: Equal + Owned>(self) -> [K] {
 
 // Whether this kind is a resuming point within the list.
 pub spec fn ListShape.declares<K: Equal + Owned>(self, kind: K) -> Bool {
-  @until.has(kind) or @resume_at.has(kind) or (@separator is some(separator) and separator == kind)
+  @delimiting().has(kind) or @resume_at.has(kind)
 }
 
+// A separator that's also in `until` ends the list instead.
 pub spec fn ListShape.separates<K: Equal + Owned>(self, kind: K) -> Bool {
   @separator is some(separator) and separator == kind and not @until.has(kind)
 }
@@ -56,9 +59,71 @@ pub spec fn list_step<T: Token>(
   if resuming_points.has(kind, next) and not shape.separates(kind) { ending } else { :mismatch }
 }
 
-// Whether the innermost node has a token of this kind, at or after `from`, that wasn't skipped.
-spec fn Parser.has_accepted(self, kind: T.Kind, from: Int) -> Bool {
-  any element in @builder.pending {
-    element is :token(index) and from <= index < @position() and @tokens[index].kind() == kind
+// The step that a list has to take from here, if the input matches. It's free to take any if it's
+// beyond the depth limit, if its last item consumed nothing, or if it has just taken a separator.
+spec fn Parser.wanted_step(self, shape: ListShape<T.Kind>, progress: ListProgress) -> ListStep {
+  is_on_track = @is_within_depth_limit()
+    and @position() >= progress.next_item_from
+    and progress.previous != :separator
+  if not is_on_track { return :mismatch }
+  list_step(shape, @tokens, @resuming_points(), @position(), progress.previous == :item)
+}
+
+// The list has taken this step since `before`, and added no error.
+spec fn Parser.has_followed(self, step: ListStep, has_item: Bool, before: Parser<T, N>) -> Bool {
+  match step {
+    :item(start) => has_item and @position() == start and @has_same_errors(before)
+    :end(end) => not has_item and @position() == end and @has_same_errors(before)
+    :mismatch => true
+  }
+}
+
+// Partway through such a step, the list has added no error, and has taken at most one separator.
+spec fn Parser.is_partway(
+  self,
+  shape: ListShape<T.Kind>,
+  progress: ListProgress,
+  before: Parser<T, N>,
+  earlier: ListProgress,
+) -> Bool {
+  @has_same_errors(before)
+    and progress.next_item_from == earlier.next_item_from
+    and if progress.previous == :separator {
+      earlier.previous == :item
+        and @position() == before.position() + 1
+        and @tokens.get(before.position()) is some(token)
+        and shape.separates(token.kind())
+    } else {
+      progress.previous == earlier.previous and @position() == before.position()
+    }
+}
+
+// An item begins at the next token, which is past the last item's start and doesn't end the list.
+spec fn Parser.has_begun_item(
+  self,
+  shape: ListShape<T.Kind>,
+  progress: ListProgress,
+  earlier: ListProgress,
+) -> Bool {
+  @is_at_any(shape.starts)
+    and not @is_at_any(shape.until)
+    and earlier.next_item_from <= @position() < progress.next_item_from <= @tokens.size
+    and progress.previous == :item
+    and progress.next_item_from == @position() + 1
+}
+
+// A list mustn't make up a separator to take a token at which only an enclosing construct resumes.
+// The last item ended at `from`.
+spec fn Parser.may_take_another_item(self, shape: ListShape<T.Kind>, from: Int) -> Bool {
+  shape.separator is none
+    or @has_accepted_separator(shape, from)
+    or not @is_declared_at(@position())
+    or @is_at_any(shape.resume_at)
+}
+
+// Whether the innermost node has the list's separator, at or after `from`, and didn't skip it.
+spec fn Parser.has_accepted_separator(self, shape: ListShape<T.Kind>, from: Int) -> Bool {
+  shape.separator is some(separator) and any element in @builder.pending {
+    element is :token(index) and from <= index < @position() and @tokens[index].kind() == separator
   }
 }

@@ -55,11 +55,12 @@ pub spec fn Parser.has_skipped_only_in_later_groups(
   }
 }
 
-// Among these tokens, each that has one of these kinds is in a group that lies wholly among them.
+// Among these tokens, each that has one of these kinds is in a group that lies wholly among them,
+// and isn't an ordinary resuming point.
 pub spec fn Parser.passes_only_in_whole_groups(self, kinds: [T.Kind], from: Int, end: Int) -> Bool {
   every index, token in @tokens {
     if from <= index < end and kinds.has(token.kind()) {
-      @groups.is_in_group_within(from, end, index)
+      @groups.is_in_group_within(from, end, index) and not @is_ordinary_at(index)
     }
   }
 }
