@@ -164,7 +164,7 @@ pub fn Parser.advance(edit self) {
 
   if @nesting.depth() > @depth_limit {
     span = Span { start: @position(), end: @position() + 1 }
-    @reporter.report(span, :too_deep(@depth_limit))
+    @reporter.add_kit_error(span, :too_deep(@depth_limit))
     @is_too_deep = true
   }
 

@@ -23,7 +23,7 @@ pub data Diagnostic<K: Owned> { span: Span, problem: Problem<K> }
 internal type Reporter<K: Owned> {
   pub readonly diagnostics: List<Diagnostic<K>> = [],
 
-  // The last diagnostic is the grammar's own, and covered a token when it was reported. So the
+  // The last diagnostic is the author's, and covered a token when it was reported. So the
   // parser hadn't lost its place, and the kit's next error isn't a follow-on error.
   pub readonly has_kept_place: Bool = false,
 }
@@ -36,7 +36,7 @@ internal fn Reporter.new() -> Reporter<K> { Reporter {} }
 
 // Records an error of the kit's. If it begins where the last one ended, then no token has been
 // accepted since, so unless the parser has kept its place, it only lengthens the last one.
-internal fn Reporter.report(edit self, span: Span, take problem: Problem<K>) {
+internal fn Reporter.add_kit_error(edit self, span: Span, take problem: Problem<K>) {
   proved require @reach() <= span.start
   claim @reach() == span.end and covers(@diagnostics, span) and not @has_kept_place
   claim covers_all(@diagnostics, old @diagnostics)
@@ -59,9 +59,9 @@ internal fn Reporter.report(edit self, span: Span, take problem: Problem<K>) {
   @has_kept_place = false
 }
 
-// Records an error of the grammar's, over the part of the span that's past every diagnostic so far.
+// Records an error of the author's, over the part of the span that's past every diagnostic so far.
 // If no token has been accepted since the last one, it's a follow-on error, and is dropped.
-internal fn Reporter.report_custom(edit self, span: Span, message: Str) {
+internal fn Reporter.add_author_error(edit self, span: Span, message: Str) {
   proved require @reach() <= span.end
   claim @reach() == span.end and covers_all(@diagnostics, old @diagnostics)
 

@@ -191,7 +191,7 @@ fn Parser.skip_to_list_part(edit self, shape: ListShape<T.Kind>, progress: ListP
   // If an item consumed nothing, its first token is unexpected too.
   is_stalled = @position() < progress.next_item_from
   if shape.starts.has(kind) and not is_stalled { return }
-  if shape.is_delimiter(kind) or @resumes_at(@position()) { return }
+  if shape.is_delimiter(kind) or @is_resuming_point(@position()) { return }
 
   from = @step_over(@position())
   end = @next_stop(from, shape.starts, shape.delimiters())
@@ -211,7 +211,7 @@ fn Parser.next_list_part(self, shape: ListShape<T.Kind>, progress: ListProgress)
   if is_separator and progress.previous == :item { return :separator }
 
   // Correct input can have such a token after the list, so no separator is missing before it.
-  is_left_to_enclosing = @resumes_at(@position()) and not shape.resume_at.has(kind)
+  is_left_to_enclosing = @is_resuming_point(@position()) and not shape.resume_at.has(kind)
   if is_left_to_enclosing and shape.separator_due(progress) is not none { return :nothing }
 
   if is_item { :item } else if is_separator { :separator } else { :nothing }

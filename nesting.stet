@@ -47,15 +47,15 @@ internal fn Nesting.innermost_id(self) -> Size { @constructs.last()?.id else 0 }
 // Where the children of the innermost construct begin. Outside any construct, they're the root's.
 internal fn Nesting.first_child(self) -> Size { @constructs.last()?.first_child else 0 }
 
-internal fn Nesting.resumes_at(self, kind: K) -> Bool {
+internal fn Nesting.is_ordinary_point(self, kind: K) -> Bool {
   claim result == @declarations.any(declared => declared.has(kind))
 
-  @ordinary.has_after(kind, -1)
+  @ordinary.has(kind)
 }
 
 // Whether this kind is a local resuming point in the group that opens at `opening`, which is -1 for
 // a token that's in no group.
-internal fn Nesting.resumes_locally_at(self, kind: K, opening: Int) -> Bool {
+internal fn Nesting.is_local_point(self, kind: K, opening: Int) -> Bool {
   proved require opening >= -1
   claim result == holds_in(@local_declarations, kind, opening)
 

@@ -33,12 +33,13 @@ internal fn ObstacleCache.has_obstacle(
   nesting: Nesting<T.Kind>,
 ) -> Bool {
   proved require closing < tokens.size
-  claim result == any index in opening + 1..=closing { nesting.resumes_at(tokens[index].kind()) }
+  claim result
+    == any index in opening + 1..=closing { nesting.is_ordinary_point(tokens[index].kind()) }
 
   if @first_after(opening, tokens, nesting) is some(index) and index <= closing { return true }
 
   for index in opening + 1..=closing {
-    if nesting.resumes_at(tokens[index].kind()) {
+    if nesting.is_ordinary_point(tokens[index].kind()) {
       @fill(tokens, opening, closing)
       return true
     }
@@ -74,7 +75,7 @@ fn ObstacleCache.first_after(
   nesting: Nesting<T.Kind>,
 ) -> Size? {
   claim if result is some(index) {
-    opening < index < tokens.size and nesting.resumes_at(tokens[index].kind())
+    opening < index < tokens.size and nesting.is_ordinary_point(tokens[index].kind())
   }
 
   @restore_declared(nesting)
@@ -83,7 +84,7 @@ fn ObstacleCache.first_after(
   for _ in 0..=@candidates.size {
     index = try @candidates.peek()?.next
     kind = try tokens.get(index)?.kind()
-    is_ordinary = nesting.resumes_at(kind)
+    is_ordinary = nesting.is_ordinary_point(kind)
     if is_ordinary and index > opening { return index }
 
     var occurrences = try @candidates.pop(is_nearer)

@@ -16,8 +16,14 @@ internal type Points<K: Key + Copy + Owned> {
 
 internal fn Points.new() -> Points<K> { Points {} }
 
-// Whether this kind was declared after the token at `index` had been passed, or at all if
-// that's -1.
+internal fn Points.has(self, kind: K) -> Bool {
+  claim result == @stack.any(point => point.kind == kind)
+
+  (@latest.get(kind) else -1) != -1
+}
+
+// Whether this kind was declared after the token at `index` had been passed. An index of -1 is
+// before every token.
 internal fn Points.has_after(self, kind: K, index: Int) -> Bool {
   proved require index >= -1
   claim result == @stack.any(point => point.kind == kind and index < point.position)

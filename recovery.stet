@@ -70,7 +70,7 @@ pub fn Parser.report(edit self, message: Str) {
   claim @differs_only_in_diagnostics(old self)
   claim @has_reported(message, @position(), old self)
 
-  @reporter.report_custom(Span { start: @position(), end: @position() }, message)
+  @reporter.add_author_error(Span { start: @position(), end: @position() }, message)
 }
 
 // Like `report`, but the error covers the tokens from the checkpoint up to the next token. Any
@@ -92,7 +92,7 @@ pub fn Parser.report_from(edit self, checkpoint: Checkpoint, message: Str) {
       and added.span == Span { start: checkpoint.position, end: @position() }
   }
 
-  @reporter.report_custom(Span { start: checkpoint.position, end: @position() }, message)
+  @reporter.add_author_error(Span { start: checkpoint.position, end: @position() }, message)
 }
 
 fn Parser.recover(
@@ -135,7 +135,7 @@ fn Parser.next_stop(edit self, from: Size, wanted: [T.Kind], followed_by: [T.Kin
     decreases @tokens.size - index
 
     kind = @tokens[index].kind()
-    if wanted.has(kind) or followed_by.has(kind) or @resumes_at(index) { break }
+    if wanted.has(kind) or followed_by.has(kind) or @is_resuming_point(index) { break }
     index = @step_over(index)
   }
 
@@ -156,11 +156,11 @@ fn Parser.step_over(edit self, index: Size) -> Size {
 }
 
 // Whether the token at this index is a resuming point of either sort.
-fn Parser.resumes_at(self, index: Size) -> Bool {
+fn Parser.is_resuming_point(self, index: Size) -> Bool {
   claim result == @is_declared_at(index)
 
   kind = @tokens.get(index)?.kind() else return false
-  @nesting.resumes_at(kind) or @nesting.resumes_locally_at(kind, @groups.innermost(index))
+  @nesting.is_ordinary_point(kind) or @nesting.is_local_point(kind, @groups.innermost(index))
 }
 
 // Gathers the tokens before `end`, if there are any, into an error node.
@@ -173,7 +173,7 @@ fn Parser.skip_to(edit self, end: Size, take expected: Expected<T.Kind>) {
       + if end > (old self).position() { [Span { start: (old self).position(), end }] } else { [] }
 
   if end == @position() { return }
-  @reporter.report(Span { start: @position(), end }, :expected(expected))
+  @reporter.add_kit_error(Span { start: @position(), end }, :expected(expected))
   @builder.add_error(end)
   if @nesting.depth() > @depth_limit { @is_too_deep = true }
 }
@@ -181,6 +181,6 @@ fn Parser.skip_to(edit self, end: Size, take expected: Expected<T.Kind>) {
 fn Parser.record_missing(edit self, take expected: Expected<T.Kind>) {
   claim @position() == (old self).position()
 
-  @reporter.report(Span { start: @position(), end: @position() }, :expected(expected))
+  @reporter.add_kit_error(Span { start: @position(), end: @position() }, :expected(expected))
   @builder.add_missing(expected)
 }
