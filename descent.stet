@@ -7,7 +7,7 @@
 
 pub module
 
-part recovery, lists
+part recovery, lists, reporting
 part terms/resuming, terms/skipping, terms/errors, terms/depth, terms/list_steps
 
 import ./diagnostics { Reporter }
