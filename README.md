@@ -1,15 +1,25 @@
 # descent
 
-A kit for hand-written recursive parsers that have to make a useful tree from half-typed input. You
-write ordinary functions over your own tokens, and mark where nodes begin and end and which tokens
-each construct can resume at. On a mismatch, the kit records a missing token or gathers unexpected
-ones into an error node. You always get a complete tree, and diagnostics without follow-on errors.
+This is a kit for writing a recursive parser by hand, in Stet, when its input may be half typed. An
+editor needs a useful tree even while someone is in the middle of a statement, and the kit always
+gives it one.
 
-Add it to a Stet project with `stet add DIR local/descent`, where DIR is this folder.
+You write ordinary functions over your own tokens. They mark where nodes begin and end, and say which
+tokens each construct can resume at after a mistake. Those tokens are its *resuming points*. When the
+input doesn't match, the kit records a missing token, or gathers the unexpected ones into an error
+node. At the end you get a complete tree and a list of diagnostics, which leaves out errors that only
+follow from an earlier one.
 
-## An example
+## Writing a parser
 
-This parses nested arrays of digits, in which each character is a token. An array can't be empty.
+1. Split your source into tokens, and give their type a `kind` method. The kit has no lexer, and looks
+   only at kinds.
+2. Write a function for each construct. It opens a marker with the construct's resuming points,
+   expects its tokens, and closes the marker to make a node.
+3. Make a `Parser` from the tokens, call your top function, and call `finish`.
+
+This program parses nested arrays of digits, in which each character is a token. An array can't be
+empty.
 
 ```stet
 import local/descent { ListShape }
@@ -62,6 +72,19 @@ fn main() {
   }
 }
 ```
+
+To run it, make a project that uses the kit. DIR is the folder that holds this README.
+
+```sh
+stet new arrays tool empty
+cd arrays
+stet add DIR local/descent
+```
+
+Save the program as src/main.stet, and run `stet run src/main.stet`. It prints the tree, and then a
+diagnostic for each of the input's three mistakes. Tokens are counted from 0, so the span 8..10 is
+tokens 8 and 9, and 14..14 is the gap after the last one.
+
 ```text
 (document (array [ 1 <error ( 3 , 4 )> , (array [ ]) , (array [ 2 , <missing a value> <missing ]>) <missing ]>))
 2..7: expected ,
@@ -70,29 +93,30 @@ fn main() {
 ```
 
 demo/ has a larger grammar, with statements, blocks, calls and operator precedence, and turns its
-diagnostics into lines and columns. Build it with `stet build demo/main.stet -o tmp/demo`, and run
-`tmp/demo 'let x = f(1, ;'`.
+diagnostics into lines and columns. From this folder, build it with
+`stet build demo/main.stet -o tmp/demo`, and run `tmp/demo 'let x = f(1, ;'`.
 
 ## The parser's calls
 
 | Call | What it does |
 |-|-|
-| `Parser.new(tokens, depth_limit, pairs)` | Starts a parse. The limit and the pairs of brackets are optional. |
-| `peek(ahead)`, `is_at(kind)`, `is_at_any(kinds)`, `is_at_end()` | Look at the kinds that are coming. For a token's text, use `tokens` and `position()`. |
-| `advance()`, `eat(kind)` | Accept the next token: whatever it is, or only if it's of that kind. |
-| `open(resume_at, resume_locally_at)` | Begins a node, and declares resuming points that last until it ends. |
-| `close(marker, kind)`, `abandon(marker)` | End the innermost marker, with or without making a node. |
-| `checkpoint()`, `open_at(checkpoint, resume_at, resume_locally_at)` | Begin a node before what's already parsed, as for a binary operator. |
-| `expect_token(kind, followed_by)` | Accepts that token, and recovers if something else is next. |
-| `expect_start(starts, description, followed_by)` | Recovers in the same way, but leaves the token for you to parse. |
-| `list(shape, parse_item)` | Parses repeated items, with or without a separator. `ListShape` has the options. |
-| `report(message)` | Adds an error of your own, in the gap before the next token. |
-| `report_from(checkpoint, message)` | Adds one that covers the tokens from the checkpoint up to the next one. |
-| `finish(kind)` | Returns the root and the diagnostics. Leftover tokens go in an error node. |
+| `Parser.new(tokens, depth_limit, pairs)` | It starts a parse. The limit and the pairs of brackets are optional. |
+| `peek(ahead)`, `is_at(kind)`, `is_at_any(kinds)`, `is_at_end()` | They look at the kinds that are coming. For a token's text, use `tokens` and `position()`. |
+| `advance()`, `eat(kind)` | They accept the next token. `advance` takes any kind, and `eat` takes only that one. |
+| `open(resume_at, resume_locally_at)` | It begins a node, and declares resuming points that last until the node ends. |
+| `close(marker, kind)`, `abandon(marker)` | They end the innermost marker. Only `close` makes a node. |
+| `checkpoint()`, `open_at(checkpoint, resume_at, resume_locally_at)` | They begin a node before what's already parsed, as for a binary operator. |
+| `expect_token(kind, followed_by)` | It accepts that token, and recovers if something else is next. |
+| `expect_start(starts, description, followed_by)` | It recovers in the same way, but leaves the token for you to parse. |
+| `list(shape, parse_item)` | It parses repeated items, with or without a separator. `ListShape` has the options. |
+| `report(message)` | It adds an error of your own, in the gap before the next token. |
+| `report_from(checkpoint, message)` | It adds one that covers the tokens from the checkpoint up to the next token. |
+| `finish(kind)` | It returns the root and the diagnostics. Leftover tokens go in an error node. |
 
 A token's kind has to be a type that can be a map's key, such as an integer, a character, text, or a
-choice that carries those. A float can't. It can carry a value, such as an end tag's name. Time
-stays in proportion to the tokens however many kinds there are.
+choice that carries those. So a kind can carry a value, such as an end tag's name, and time stays in
+proportion to the tokens however many kinds there are. A float can't be a kind, or part of one. Carry
+its `bits()`, or leave the value in the token.
 
 A `Node` has a `kind`, a `span` and `children`. Each child is a `:token(index)`, a `:missing(…)`, an
 `:error(span)` of skipped tokens, or another `:node(…)`. Spans and positions are indexes into your
@@ -101,6 +125,8 @@ tree without recursion, which matters since a long chain of operators makes a ve
 recurse, and overflows a native stack at some 600,000 levels, so compare such trees by `walk`.
 
 ## How it recovers
+
+When the next token isn't the one that your grammar expects, the kit does three things.
 
 1. It skips tokens until it reaches the one that you want, one of `followed_by`, a resuming point of
    any open construct, or the end. The skipped tokens, if any, become an error node.
@@ -125,6 +151,8 @@ depth or as its closing bracket, it skips only the opening bracket and goes on l
 
 ### Ordinary or local?
 
+There are two sorts of resuming point, which differ only in groups.
+
 | | Ordinary | Local |
 |-|-|-|
 | Declared by a marker's | `resume_at` | `resume_locally_at` |
@@ -146,7 +174,7 @@ Ask whether the token would still be yours if you saw it inside brackets that op
 If a local point has to hold between a construct's own brackets, declare it or begin its list
 *after* you accept the opening one. The closing bracket can be declared before or after, since it
 isn't between them. A list itself heeds its `until` and separator wherever it meets them, except in
-a group that's skipped whole.
+a group that's skipped whole. To give a list more local points, put a marker around it.
 
 ### Errors of your own
 
@@ -171,103 +199,154 @@ checkpoints, and open at them in any order. One stays good, on any input, while 
 lists are open and no node has been made across it. A node that begins or ends there isn't across
 it. Two checkpoints with nothing between them are one place.
 
-### Limits and bugs in a grammar
+### Deep input
 
 Input that nests more than `depth_limit` markers and lists deep, 1000 by default, gets a diagnostic
 and doesn't overflow the stack. That needs each of your recursions to open a marker or a list, and
 to go deeper only if it has seen a token, which it then moves past. Brackets that are skipped don't
 count. Lower the limit where stacks are small, as in a browser.
 
-A marker that you neither close nor abandon is a compile error. Using a kind twice in `pairs`,
-closing markers out of order, opening at a checkpoint while other markers or lists are open than when
-it was taken, or calling `advance` at the end is a bug in the grammar, and panics. It's also a bug to
-open at a checkpoint after `open_at` has made a node across it, or to use one from another parse, but
-those panic only on some inputs.
+### Bugs in a grammar
+
+A marker that you neither close nor abandon is a compile error. These are bugs too, and they panic:
+
+- A kind is used twice in `pairs`. `Parser.new` refuses that on any input.
+- Markers are closed out of order.
+- `open_at` is called while other markers or lists are open than when its checkpoint was taken.
+- `advance` is called at the end of the input.
+
+It's also a bug to open at a checkpoint after `open_at` has made a node across it, or to use one from
+another parse, but those panic only on some inputs.
+
+## Known limits
+
+- **One value that's too deep can put the rest of the file in an error node, or give hundreds of
+  errors.** In the example above, a `]` that's left over closes each enclosing array one bracket early,
+  and mistakes in what remains aren't reported. In the demo, 1,000 nested `if` blocks meet the limit
+  again and again.
+- **An unclosed bracket and a stray one far below it make a group, which can put an error on each line
+  between them.** A local resuming point doesn't hold in there. So the demo reads `f(a; g(b); h(c));` as
+  one statement, and expects a comma at each `;` in the brackets.
+- **An error of your own is dropped if its construct ends in a syntax error.** The demo's `1(2;` gets
+  only `expected ')'`, and the call of a number is reported once that's mended.
+- **The demo's columns are slow for very many errors on one line.** That time grows with the square of
+  the errors, though the kit's own doesn't.
 
 ## What's proved
 
-These hold for any input, any pairs or none, and any order of calls. Unless a rule says so, it
-doesn't rule out a panic.
+Stet's prover has checked these promises for every input, with any pairs of brackets or none.
 
-- Every token is in the tree exactly once, in order, and each node holds just the tokens of its span.
-- The groups that the parser finds are just those that are defined above.
-- No call goes back, or skips an ordinary resuming point of an open construct. It skips a local one
-  only inside a group that opened after it was declared, or as that group's closing bracket. The
-  rest of the group needn't be skipped: in the demo, `f(a; b);` skips just the first `;`. For `list`,
-  see below.
-- An error node that has a group's opening bracket has the whole group, unless that holds an
-  ordinary resuming point of a construct that was open.
-- `expect_token` and `expect_start` skip what you want, or `followed_by`, only inside a group that
-  they skip whole.
-- Those two give up only at `followed_by`, at a resuming point that holds there, at the end, or
-  beyond the depth limit. They then record something as missing.
-- Diagnostics are in order, none starts before an earlier one ends, and no two start at the same
-  position. No later call withdraws or shortens one.
-- A mismatch in `expect_token` or `expect_start` gets one new diagnostic, and leaves the earlier ones
-  as they are, if a token has been accepted since the last error, or that error was yours and covered
-  a token. For a list, `finish` and the depth limit, that's only tested.
-- `report` and `report_from` change nothing but the diagnostics, so not the tree or the next token.
-  They leave the earlier diagnostics as they are, and add one with your message unless it would be a
-  follow-on error. Its span runs up to the next token. For `report_from`, it starts at the
-  checkpoint or at the last diagnostic's end, whichever is later, but past the start of that one, so
-  it can be empty. If no earlier diagnostic is about any of its tokens, it covers them all.
-- `finish` skips only the tokens that your grammar left.
-- Every missing token and error node lies within a diagnostic, and so does the place where
-  `expect_token` or `expect_start` met a mismatch.
-- Within the depth limit, `expect_token` and `eat` accept the wanted token with no error if it's
-  next. Opening and ending a marker adds no error.
-- `peek`, `is_at`, `is_at_any` and `is_at_end` show the tokens that are coming. But once a token is
-  accepted or skipped beyond the depth limit, they show none until the grammar is back within the
-  limit. That never happens without a diagnostic.
-- When a list looks for its next item, the one that it finds begins later than the last one did, and
-  not at a token in `until`.
-- That search, `expect_token` and `expect_start` never panic, if your `kind` doesn't.
+1. **No token is lost.** Every token is in the tree exactly once, in order, and each node holds just
+   the tokens of its span.
+2. **Recovery respects your resuming points.** It never skips an ordinary one. It skips a local one only
+   in a group that opened after you declared it.
+3. **No position gets two errors.** Diagnostics are in order, none starts before an earlier one ends,
+   and no two start at the same position.
+4. **Recovery is never silent.** Every missing token and error node lies within a diagnostic, and no
+   later call withdraws or shortens one.
+5. **A list always ends,** even if your item function consumes nothing.
+6. **Correct input gets no errors.** It has no diagnostic, missing token or error node.
 
-What `list` does depends on its item function. These are proved for the demo's grammar and for every
-scripted grammar, which is described below:
+### The conditions
 
-- Neither a list nor its items skip its `until`, its separator, its `resume_at`, or a resuming point
-  of an enclosing construct. Local ones have the same exception as above, so an enclosing construct's
-  can be skipped in a group that opened before the list began.
-- It leaves the resuming points as it found them.
+The proofs are made for the demo's tokens and for those of proved.stet, and not for yours. A promise is
+about calls that return, so it doesn't rule out a panic unless it says so.
+
+Promises 1 to 4 hold for any order of calls. In promise 2, the skipped token may be the group's closing
+bracket, and the rest of the group needn't be skipped. In the demo, `f(a; b);` skips just the first `;`.
+
+Promises 5 and 6 depend on your own functions, so they're proved for every *scripted grammar*. That's
+any nesting of the parser's calls, as proved.stet defines it. It can choose by `peek`, put lists inside
+lists, declare local resuming points, abandon markers and use a checkpoint many times. But a rule in it
+can't call itself, and it has to be done with a checkpoint before it uses an earlier one. Every such
+grammar ends, on any input.
+
+In promise 6, input is correct if it matches the grammar, as matching.stet defines that. These things
+have to be so:
+
+- The input is within the depth limit, and the grammar reports no error of its own.
+- Each item of a list has a token.
+- Each list is followed by one of its `until`, by the end, or by a resuming point that the list doesn't
+  take for itself. A list takes its separator. It also takes a token that can begin an item, if an item
+  may come next or that kind is in its `resume_at`.
+
+What `list` does also depends on its item function. So promise 2 for a list, and the details on `list`
+below, are proved for the demo's grammar and for every scripted one.
+
+You needn't prove anything to use the kit. To rely on a promise, claim it of your own function, and give
+each of your parsing functions `claim parser.continues(old parser)`, as demo/grammar.stet does. Without
+that, `list`'s claims aren't known for a recursive grammar, and your first proof can spend a few minutes
+trying.
+
+### The details of each call
+
+These are proved too, on the same conditions.
+
+**Looking and accepting.** No call goes back. `peek`, `is_at`, `is_at_any` and `is_at_end` show the
+tokens that are coming. Within the depth limit, `expect_token` and `eat` accept the wanted token with no
+error if it's next. Opening and ending a marker adds no error. `finish` skips only the tokens that your
+grammar left.
+
+**Deep input.** Once a token is accepted or skipped beyond the depth limit, your grammar sees no more
+until it's back within the limit. That never happens without a diagnostic.
+
+**Groups.** The parser finds just the groups that are defined above. An error node that has a group's
+opening bracket has the whole group, unless that holds an ordinary resuming point of a construct that
+was open.
+
+**`expect_token` and `expect_start`.**
+- They skip what you want, or `followed_by`, only inside a group that they skip whole.
+- They give up only at `followed_by`, at a resuming point that holds there, at the end, or beyond the
+  depth limit. They then record something as missing.
+- The place where they meet a mismatch lies within a diagnostic. Unless it's a follow-on error, that's
+  a new one, and the earlier ones stay as they are.
+- They never panic, if your `kind` doesn't.
+
+**`report` and `report_from`.**
+- They change nothing but the diagnostics, and leave the earlier ones as they are.
+- They add one with your message, unless it would be a follow-on error. Its span runs up to the next
+  token.
+- For `report_from`, it covers all the tokens since the checkpoint if no earlier diagnostic is about any
+  of them. Otherwise it starts as "Errors of your own" describes, so it can be empty.
+
+**`list`.**
+- Its own `until`, separator and `resume_at` are respected as in promise 2, by the list and by its
+  items. It leaves the resuming points as it found them.
 - It stops only at the end, at a resuming point, at its `until` or separator, or after a diagnostic
   beyond the depth limit.
-
-A scripted grammar (proved.stet) is any nesting of the parser's calls, with choices by `peek`, lists
-inside lists, local resuming points, abandoned markers and checkpoints that are used many times. It
-can be of any depth, but a rule in it can't call itself, and it's done with a checkpoint before it
-uses an earlier one. For each one, on any input:
-
-- It ends, even if a list's item function consumes nothing.
-- Input that matches it, within the depth limit, gets no diagnostic, missing token or error node.
-  matching.stet says what matching means. The grammar mustn't report an error of its own, and each
-  item has to have a token. A list has to be followed by one of `until`, the end, or a resuming point
-  that the list doesn't take for itself. A list takes its separator. It also takes a token that can
-  begin an item, if an item may come next or that kind is in its `resume_at`.
-
-The proofs are made for the demo's tokens and the scripts', and not for yours. You needn't prove
-anything to use the kit. To rely on a rule, claim it of your own function, and give each of your
-parsing functions `claim parser.continues(old parser)`, as demo/grammar.stet does. Without that,
-`list`'s claims aren't known for a recursive grammar, and your first proof can spend a few minutes
-trying.
+- Each item begins later than the last one did, and not at a token in `until`.
+- Its search for the next item never panics, if your `kind` doesn't.
 
 ## What's only tested
 
-Generated grammars are run on generated input, with and without pairs, and compared with a plain
-model. That covers which node each token goes in, what diagnostics say, what a list records when its
-input is wrong, and how parsing goes on past the depth limit. It also covers that a grammar which
-uses its markers and checkpoints properly never panics, even if it reports from any earlier
-checkpoint, and that one which opens at a checkpoint in another node always does. Other generated
-grammars open at their checkpoints in any order, to see that each node holds just what came after its
-checkpoint.
+Generated grammars are run on generated input, with and without pairs. Their answers are compared with a
+plain model's, or with what the grammar's calls ought to have made. That tests these things:
 
-`walk`, `outline`, empty items and the panics above, such as for a kind that's used twice, have
-example tests. The demo's grammar is tried on generated programs, which get no errors when they're
-correct. Which calls it refuses, that a half-typed statement costs at most one of the correct ones
-below it, that it ends, and that deep input doesn't overflow the stack, are only tested.
+- Each token goes in the right node, and each diagnostic has the right message.
+- A list records the right things when its input is wrong.
+- An error from a list, from `finish` or from the depth limit gets its own diagnostic, unless it's a
+  follow-on error.
+- Parsing goes on as described past the depth limit.
+- A node that's opened at a checkpoint holds just what came after it, in whatever order you use them.
+- A grammar that uses its markers and checkpoints properly never panics, even if it reports from any
+  earlier checkpoint. One that opens at a checkpoint in another node always does.
 
-test/large.stet parses inputs of a million tokens, which take about 0.1 s each at most, with
-brackets that nest deeply or fail to pair. test/many_kinds.stet parses as many with 250,000 different
-names, in under a second each. That the time is in proportion to the input is only tested.
+`walk`, `outline`, empty items and the other bugs in a grammar have example tests.
+
+The demo's grammar is tried on generated programs. It's only tested that it ends, that correct programs
+get no errors, that it refuses the right calls, that deep input doesn't overflow the stack, and that a
+half-typed statement costs at most one of the correct ones below it.
+
+It's only tested that the time is in proportion to the input. test/large.stet parses inputs of a million
+tokens, with brackets that nest deeply or fail to pair, in about 0.1 s each at most.
+test/many_kinds.stet parses as many with 250,000 different names, in under a second each.
+
 test/importer.sh runs the example above from a separate project, and sees that a forgotten marker
 doesn't compile. slow/importer_proof.sh, which is run by hand, proves a user's claim there.
+
+## Working on the kit
+
+The parser's calls are in descent.stet, recovery.stet, lists.stet and reporting.stet, and the terms that
+their claims use are in terms/. Each file of tests is named for its subject. NOTES.md has the rules that
+must always hold, and the finer ones that this page leaves out. To check a change, run
+`stet prove --thorough`, and then `stet test --thorough --scripts`.
