@@ -13,6 +13,9 @@ import ./nesting { Nesting }
 type Occurrences { next: Size, later: List<Size> = [] }
 
 internal type ObstacleCache<T: Token> {
+  // The closing bracket of the cached group.
+  closing: Size = 0,
+
   // The kinds that may be ordinary resuming points, nearest first.
   candidates: Heap<Occurrences> = Heap(),
 
@@ -40,7 +43,7 @@ internal fn ObstacleCache.has_obstacle(
 
   for index in opening + 1..=closing {
     if nesting.is_ordinary_point(tokens[index].kind()) {
-      @fill(tokens, opening, closing)
+      @fill(tokens, opening, closing, nesting)
       return true
     }
   }
@@ -49,7 +52,13 @@ internal fn ObstacleCache.has_obstacle(
 }
 
 // Replaces what's cached with the tokens of this group.
-fn ObstacleCache.fill(edit self, tokens: [T], opening: Size, closing: Size) {
+fn ObstacleCache.fill(
+  edit self,
+  tokens: [T],
+  opening: Size,
+  closing: Size,
+  nesting: Nesting<T.Kind>,
+) {
   proved require closing < tokens.size
 
   var by_kind = Map<T.Kind, Occurrences>()
@@ -62,7 +71,7 @@ fn ObstacleCache.fill(edit self, tokens: [T], opening: Size, closing: Size) {
     }
   }
 
-  self = ObstacleCache { last_construct: @last_construct }
+  self = ObstacleCache { closing, last_construct: nesting.innermost_id() }
   for (_, occurrences) in take by_kind.into_list() { @candidates.push(occurrences, is_nearer) }
 }
 
@@ -78,6 +87,7 @@ fn ObstacleCache.first_after(
     opening < index < tokens.size and nesting.is_ordinary_point(tokens[index].kind())
   }
 
+  if opening >= @closing { return none }
   @restore_declared(nesting)
 
   // Each pass but the last removes a candidate or brings it up to date, which none needs twice.

@@ -6,7 +6,7 @@ type Step = enter(Kind, Kind?) | leave | move_on(Bool)
 
 fn cache_of(tokens: [Letter]) -> ObstacleCache<Letter> {
   var cache = ObstacleCache<Letter>.new()
-  cache.fill(tokens, 0, 20)
+  cache.fill(tokens, 0, 20, Nesting.new())
   cache
 }
 
