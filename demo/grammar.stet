@@ -172,6 +172,8 @@ fn operand(edit parser: Parser) {
   }
 
   while parser.is_at(:open_paren) {
+    invariant parser.continues(old parser)
+
     marker = parser.open_at(start)
     arguments(edit parser)
     parser.close(marker, :call)
